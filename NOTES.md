@@ -1,0 +1,16 @@
+# Notes
+
+## Open questions
+- **What is a fragment "built elsewhere"?** It's taken to be XML text, from another Writer or from any other program.
+- **Is a "binding" a namespace, or a prefix with its namespace?** It's taken to be the pair. The writer's own calls go further, and reuse a namespace under whatever prefix it has. A fragment keeps its own prefixes, even for a namespace that's in scope under another, since its values may use them in ways that the writer can't see.
+
+## Rules that must always hold
+1. Every element, every attribute and every name inside a value reads back in the namespace that I gave, whatever prefixes I preferred.
+2. A binding that's already in scope is never declared again.
+3. Forbidden characters, duplicate attributes and a second root are refused, and a refused call changes nothing, so I can carry on.
+4. A finished document is well-formed, and its text and values read back exactly as I gave them.
+5. A fragment means the same in my document as it did alone.
+6. The chunks add up to the same document, whenever I drain them.
+
+## Other rules
+- The output is XML 1.0 (fifth edition) with Namespaces 1.0.
