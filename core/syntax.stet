@@ -1,0 +1,75 @@
+// The characters and names that XML 1.0 (fifth edition) allows, and how text is escaped.
+
+pub const whitespace = ascii_set(" \t\n\r")
+
+// Returns the first character that XML has no way to write, even as a reference.
+pub fn first_forbidden(text: Str) -> Char? {
+  for c in text.chars {
+    if not is_allowed(c) { return c }
+  }
+
+  none
+}
+
+pub fn is_allowed(c: Char) -> Bool {
+  // Production 2 of the standard.
+  claim result == (Int(c) is 0x9 | 0xA | 0xD | 0x20..=0xD7FF | 0xE000..=0xFFFD | 0x10000..=0x10FFFF)
+
+  if c < ' ' { c is '\t' | '\n' | '\r' } else { Int(c) is not 0xFFFE | 0xFFFF }
+}
+
+pub fn is_whitespace(text: Str) -> Bool { text.skip(0, whitespace) == text.size }
+
+// Whether this is a name without a colon, as a prefix or a local name has to be.
+pub fn is_ncname(text: Str) -> Bool {
+  var is_first = true
+  for c in text.chars {
+    if not can_start_name(c) and (is_first or not can_only_continue_name(c)) { return false }
+    is_first = false
+  }
+
+  not is_first
+}
+
+// Production 4, without the colon.
+fn can_start_name(c: Char) -> Bool {
+  c is 'a'..='z' | 'A'..='Z' | '_'
+    or Int(c) is 0xC0..=0xD6 | 0xD8..=0xF6 | 0xF8..=0x2FF | 0x370..=0x37D | 0x37F..=0x1FFF
+    or Int(c) is 0x200C..=0x200D | 0x2070..=0x218F | 0x2C00..=0x2FEF | 0x3001..=0xD7FF
+    or Int(c) is 0xF900..=0xFDCF | 0xFDF0..=0xFFFD | 0x10000..=0xEFFFF
+}
+
+// What production 4a adds.
+fn can_only_continue_name(c: Char) -> Bool {
+  c is '0'..='9' | '-' | '.' or Int(c) is 0xB7 | 0x300..=0x36F | 0x203F..=0x2040
+}
+
+// Every > is escaped, since the "]]" that would make it an error may have come in an earlier call.
+// A parser would turn a bare carriage return into a line feed.
+const special_in_text = ascii_set("&<>\r")
+
+// A parser would turn a bare tab or line break in a value into a space.
+const special_in_value = ascii_set("&<>\"\t\n\r")
+
+pub fn add_text(edit out: Text, text: Str) { add_escaped(edit out, text, special_in_text) }
+
+// Adds all or part of a value that's between double quotes.
+pub fn add_value(edit out: Text, value: Str) { add_escaped(edit out, value, special_in_value) }
+
+fn add_escaped(edit out: Text, text: Str, special: AsciiSet) {
+  var rest = text
+  while rest.find_in(special) is some(at) {
+    out.add(rest[..at])
+    match rest[at] {
+      '&' => out.add("&amp;")
+      '<' => out.add("&lt;")
+      '>' => out.add("&gt;")
+      '"' => out.add("&quot;")
+      else => out.add("&#{rest[at]};")
+    }
+
+    rest = rest[at + 1..]
+  }
+
+  out.add(rest)
+}
