@@ -1,0 +1,19 @@
+// Full names, as callers give them.
+
+// XML binds these two to the prefixes xml and xmlns, and no document may bind them to another.
+pub const xml_uri = "http://www.w3.org/XML/1998/namespace"
+pub const xmlns_uri = "http://www.w3.org/2000/xmlns/"
+
+// A vocabulary, and the prefix that you'd like for it. The prefix "" asks for it to be the default
+// namespace, and none leaves the choice to the writer. The uri "" means no namespace.
+pub data Namespace { uri: Text, prefix: Text? }
+
+pub fn Namespace.new(uri: Str, prefix: Str? = none) -> Namespace { Namespace { uri, prefix } }
+
+// Returns the name `local` in this namespace.
+pub fn Namespace.name(self, local: Str) -> Name { Name { namespace: self, local } }
+
+pub data Name { namespace: Namespace, local: Text }
+
+// Returns a name in no namespace, as most attributes have.
+pub fn Name.new(local: Str) -> Name { Name { namespace: Namespace(""), local } }

@@ -1,0 +1,124 @@
+// Tracks the namespace bindings of the open elements, and chooses those that a new one declares.
+//
+// A prefix that's in scope is never bound again, so a namespace has at most one, and a later choice
+// can't spoil an earlier one. Only the default namespace is ever replaced.
+
+import ./names { Namespace, xml_uri }
+
+// The prefix "" stands for the default namespace.
+pub data Binding { prefix: Text, uri: Text }
+
+// A namespace that a start tag uses. An element without a prefix follows the default namespace,
+// while an attribute without one is in no namespace.
+pub data Use { namespace: read Namespace, follows_default: Bool }
+
+pub type Scope {
+  default_uri: Text = "",
+  uri_by_prefix: Map<Text, Text> = Map(),
+  prefix_by_uri: Map<Text, Text> = Map(),
+  last_invented: Size = 0,  // The prefixes ns1, ns2 and so on are taken, up to this number.
+}
+
+// What `leave` needs to undo an `enter`.
+pub type Frame { pub readonly declared: List<Binding>, outer_default: Text?, last_invented: Size }
+
+pub fn Scope.new() -> Scope {
+  var scope = Scope {}
+  _ = scope.bind("xml", xml_uri)
+  scope
+}
+
+// Returns the namespace that a parser would find for a prefix.
+pub fn Scope.resolve(self, prefix: Str) -> Str? {
+  from self
+
+  if prefix == "" { @default_uri } else { try @uri_by_prefix.get(prefix) }
+}
+
+// Returns the prefix to write, which may be "", or none if one has to be declared first.
+pub fn Scope.prefix_for(self, uri: Str, follows_default: Bool) -> Str? {
+  from self
+
+  is_bare = if follows_default { uri == @default_uri } else { uri == "" }
+  if is_bare { "" } else { try @prefix_by_uri.get(uri) }
+}
+
+// Declares what a start tag lacks. Where preferences clash, the earlier use wins.
+pub fn Scope.enter(edit self, used: [Use]) -> Frame {
+  last_invented = @last_invented
+  var declared = List<Binding>(), outer_default: Text? = none
+  if @new_default(used) is some(uri) {
+    declared.push(Binding { prefix: "", uri })
+    outer_default = replace(edit @default_uri, uri)
+  }
+
+  // Preferences go first, so that an invented prefix can't take the place of one.
+  for use in used {
+    if @lacks(use) and use.namespace.prefix is some(prefix) and @is_free(prefix) {
+      declared.push(@bind(prefix, use.namespace.uri))
+    }
+  }
+
+  for use in used {
+    if @lacks(use) {
+      prefix = @invent_prefix()
+      declared.push(@bind(prefix, use.namespace.uri))
+    }
+  }
+
+  Frame { declared, outer_default, last_invented }
+}
+
+// Frames have to be left in the reverse of the order that they were entered in.
+pub fn Scope.leave(edit self, take frame: Frame) {
+  for binding in frame.declared {
+    if @uri_by_prefix.swap_remove(binding.prefix) is some(uri) { @prefix_by_uri.swap_remove(uri) }
+  }
+
+  if frame.outer_default is some(uri) { @default_uri = uri }
+  @last_invented = frame.last_invented
+}
+
+// Returns the default namespace that a tag should switch to, if it should.
+fn Scope.new_default(self, used: [Use]) -> Text? {
+  // No prefix can stand for no namespace, so such a name can only be written with no default.
+  if relies_on_default(used, "") {
+    return if @default_uri == "" { none } else { "" }
+  }
+
+  if relies_on_default(used, @default_uri) { return none }
+
+  asking = try used.first_where(use => {
+    use.follows_default and use.namespace.prefix == "" and @lacks(use)
+  })
+
+  asking.namespace.uri
+}
+
+fn relies_on_default(used: [Use], uri: Str) -> Bool {
+  used.any(use => use.follows_default and use.namespace.uri == uri)
+}
+
+fn Scope.lacks(self, use: Use) -> Bool {
+  @prefix_for(use.namespace.uri, use.follows_default) is none
+}
+
+fn Scope.is_free(self, prefix: Str) -> Bool {
+  prefix != "" and prefix != "xmlns" and not @uri_by_prefix.has(prefix)
+}
+
+fn Scope.invent_prefix(edit self) -> Text {
+  for _ in 0..=@uri_by_prefix.size {
+    @last_invented += 1
+    prefix = "ns{@last_invented}"
+    if @is_free(prefix) { return prefix }
+  }
+
+  panic("more prefixes were tried than are in scope")
+}
+
+fn Scope.bind(edit self, prefix: Str, uri: Str) -> Binding {
+  @uri_by_prefix[prefix] = uri
+  @prefix_by_uri[uri] = prefix
+  Binding { prefix, uri }
+}

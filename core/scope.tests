@@ -1,0 +1,59 @@
+// Enters an element in one namespace that has attributes in the others.
+fn Scope.enter_tag(edit self, element: Namespace, attributes: [Namespace] = []) -> Frame {
+  var used: List<Use> = [Use { namespace: element, follows_default: true }]
+  for namespace in attributes { used.push(Use { namespace, follows_default: false }) }
+  @enter(used)
+}
+
+fn Frame.summary(self) -> Text { @declared.map(each => "{each.prefix}={each.uri}").join(" ") }
+
+test "a namespace in scope is reused, whatever prefix is preferred" {
+  var scope = Scope()
+  expect scope.enter_tag(Namespace("A", "a")).summary() == "a=A"
+  expect scope.enter_tag(Namespace("A", each("a", "b", ""))).summary() == ""
+  expect scope.enter_tag(Namespace(xml_uri, each("x", ""))).summary() == ""
+}
+
+test "a prefix that's taken or reserved is replaced" {
+  var scope = Scope()
+  expect scope.enter_tag(Namespace("A", "a"), [Namespace("B", "a")]).summary() == "a=A ns1=B"
+  expect scope.enter_tag(Namespace("C", each("a", "ns1", "xml", "xmlns"))).summary() == "ns2=C"
+}
+
+test "an invented prefix gives way to a preferred one" {
+  var scope = Scope()
+  expect scope.enter_tag(Namespace("A"), [Namespace("B", "ns1")]).summary() == "ns1=B ns2=A"
+}
+
+test "an attribute can't use the default namespace" {
+  var scope = Scope()
+  expect scope.enter_tag(Namespace("A", ""), [Namespace("A", "")]).summary() == "=A ns1=A"
+  expect scope.prefix_for("A", true) == "" and scope.prefix_for("A", false) == "ns1"
+}
+
+test "an element in no namespace clears the default, once" {
+  var scope = Scope()
+  expect scope.enter_tag(Namespace("")).summary() == ""
+  expect scope.enter_tag(Namespace("A", ""), [Namespace("")]).summary() == "=A"
+  expect scope.enter_tag(Namespace("", "p")).summary() == "="
+  expect scope.enter_tag(Namespace("")).summary() == ""
+}
+
+type Pick = Int where 0 <= it < 16
+
+fn picked(pick: Pick) -> Namespace {
+  Namespace(["", "A", "B", "C"][pick / 4], ["", "a", "ns1", "ns2"][pick % 4])
+}
+
+test "leaving an element puts the scope back as it was" (tags: List<(Pick, List<Pick>)>) {
+  var scope = Scope(), entered = List<(Scope, Frame)>()
+  for (element, attributes) in tags {
+    before = copy scope
+    entered.push((before, scope.enter_tag(picked(element), attributes.map(picked))))
+  }
+
+  while entered.pop() is some((before, frame)) {
+    scope.leave(frame)
+    expect scope == before
+  }
+}
