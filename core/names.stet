@@ -17,3 +17,10 @@ pub data Name { namespace: Namespace, local: Text }
 
 // Returns a name in no namespace, as most attributes have.
 pub fn Name.new(local: Str) -> Name { Name { namespace: Namespace(""), local } }
+
+// A name is shown as {uri}local, or as local if it's in no namespace.
+pub Name is Shown {
+  fn text(self) -> Text {
+    if @namespace.uri == "" { @local } else { "\{{@namespace.uri}}{@local}" }
+  }
+}

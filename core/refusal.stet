@@ -1,0 +1,57 @@
+// Why a call is refused, and the checks that don't depend on where the writer is.
+
+import ./names { Name, Namespace, xmlns_uri }
+import ./syntax
+
+pub type Refusal =
+  | forbidden_character(Char)
+  | invalid_name(Text)
+  | reserved_name
+  | duplicate_attribute(Name)
+  | no_start_tag
+  | no_open_element
+  | text_outside_root
+  | second_root
+  | unfinished
+
+pub Refusal is Shown {
+  fn text(self) -> Text {
+    match self {
+      :forbidden_character(c) => "XML forbids the character U+{Int(c).hex(4).upper_ascii()}"
+      :invalid_name(name) => "\"{name}\" can't be a local name or a prefix"
+      :reserved_name => "xmlns and its namespace are reserved for declarations"
+      :duplicate_attribute(name) => "the element already has the attribute {name}"
+      :no_start_tag => "no start tag is open for attributes"
+      :no_open_element => "there's no open element to end"
+      :text_outside_root => "only whitespace is allowed outside the root element"
+      :second_root => "the document already has a root element"
+      :unfinished => "the document has no root element, or hasn't ended it"
+    }
+  }
+}
+
+pub fn check_characters(text: Str) fails Refusal {
+  if syntax.first_forbidden(text) is some(c) { fail :forbidden_character(c) }
+}
+
+pub fn check_ncname(text: Str) fails Refusal {
+  if not syntax.is_ncname(text) { fail :invalid_name(text) }
+}
+
+pub fn check_namespace(namespace: Namespace) fails Refusal {
+  check_characters(namespace.uri)
+  if namespace.uri == xmlns_uri { fail :reserved_name }
+  if namespace.prefix is some(prefix) and prefix != "" { check_ncname(prefix) }
+}
+
+pub fn check_name(name: Name) fails Refusal {
+  check_namespace(name.namespace)
+  check_ncname(name.local)
+}
+
+pub fn check_attribute_name(name: Name) fails Refusal {
+  check_name(name)
+
+  // This would change the default namespace behind the writer's back.
+  if name.local == "xmlns" and name.namespace.uri == "" { fail :reserved_name }
+}

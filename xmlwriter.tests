@@ -1,0 +1,114 @@
+const orders: Namespace = Namespace("urn:orders", "o")
+const offers: Namespace = Namespace("urn:offers", "o")
+const page: Namespace = Namespace("urn:page", "")
+
+fn started(root: Name) -> Writer {
+  var writer = Writer()
+  writer.start(root)
+  writer
+}
+
+fn Writer.end_all(edit self) -> Text {
+  while @depth() > 0 { @end() }
+  @finish()
+}
+
+test "a document has a declaration, attributes, text and empty elements" {
+  var writer = Writer(xml_declaration: true)
+  writer.start(Name("note"))
+  writer.attribute(Name("to"), "\"Ann\"\n")
+  writer.attribute(xml_namespace.name("lang"), "en")
+  writer.text("1 < 2")
+  writer.start(Name("br"))
+  expect writer.end_all() == """
+    <?xml version="1.0" encoding="UTF-8"?>
+    <note to="&quot;Ann&quot;&#10;" xml:lang="en">1 &lt; 2<br/></note>
+    """
+}
+
+test "clashing prefixes are kept apart, and a binding ends with its element" {
+  var writer = started(orders.name("list"))
+  writer.start(offers.name("offer"))
+  writer.attribute(orders.name("id"), "1")
+  writer.attribute(offers.name("id"), "2")
+  writer.end()
+  writer.start(offers.name("offer"))
+  expect writer.end_all()
+    == `<o:list xmlns:o="urn:orders">`
+      + `<ns1:offer xmlns:ns1="urn:offers" o:id="1" ns1:id="2"/>`
+      + `<ns1:offer xmlns:ns1="urn:offers"/></o:list>`
+}
+
+test "an element in no namespace doesn't fall into the default one" {
+  var writer = started(page.name("a"))
+  writer.start(Name("b"))
+  writer.end()
+  writer.start(page.name("c"))
+  expect writer.end_all() == `<a xmlns="urn:page"><b xmlns=""/><c/></a>`
+}
+
+test "a namespace name is escaped" {
+  var writer = started(Namespace(`urn:?a&"b"`, "").name("a"))
+  expect writer.end_all() == `<a xmlns="urn:?a&amp;&quot;b&quot;"/>`
+}
+
+test "a drain holds back only the start tag that can still take attributes" {
+  var writer = started(Name("a"))
+  expect writer.drain() == ""
+  writer.start(Name("b"))
+  expect writer.drain() == "<a>"
+  writer.attribute(Name("c"), "d")
+  writer.text("e")
+  expect writer.drain() == `<b c="d">e`
+  expect writer.end_all() == "</b></a>"
+}
+
+test "forbidden characters and bad names are refused, and leave the tag open" {
+  var writer = started(Name("a"))
+  expect writer.text("fine\u{0}") fails :forbidden_character('\u{0}')
+  expect writer.attribute(orders.name("b"), "\u{ffff}") fails :forbidden_character('\u{ffff}')
+  expect writer.start(Namespace("urn:\u{1}").name("b")) fails :forbidden_character('\u{1}')
+  expect writer.start(Name("o:b")) fails :invalid_name("o:b")
+  expect writer.attribute(Namespace("urn:x", "1").name("b"), "") fails :invalid_name("1")
+  writer.attribute(Name("b"), "c")
+  expect writer.end_all() == `<a b="c"/>`
+}
+
+test "a declaration can't be passed off as an attribute" {
+  var writer = started(Name("a"))
+  expect writer.attribute(Name("xmlns"), "urn:x") fails :reserved_name
+  expect writer.attribute(
+    Namespace(names.xmlns_uri, "xmlns").name("x"),
+    "urn:x",
+  ) fails :reserved_name
+  expect writer.end_all() == "<a/>"
+}
+
+test "an attribute is a duplicate even under another prefix" {
+  var writer = started(Name("a"))
+  writer.attribute(orders.name("id"), "1")
+  expect writer.attribute(Namespace(orders.uri, "p").name("id"), "2") fails :duplicate_attribute(_)
+  expect writer.end_all() == `<a xmlns:o="urn:orders" o:id="1"/>`
+}
+
+test "calls that are out of order are refused" {
+  var writer = Writer()
+  expect writer.finish() fails :unfinished
+  expect writer.end() fails :no_open_element
+  expect writer.text("a") fails :text_outside_root
+  writer.start(Name("a"))
+  writer.text("")
+  expect writer.attribute(Name("b"), "") fails :no_start_tag
+  expect writer.finish() fails :unfinished
+  writer.end()
+  writer.text("\r\n")
+  expect writer.finish() == "<a></a>\r\n"
+  expect writer.start(Name("a")) fails :second_root
+  expect writer.finish() == ""
+}
+
+test "a refusal says what was wrong" {
+  expect "{Refusal.forbidden_character('\u{1b}')}" == "XML forbids the character U+001B"
+  expect "{Refusal.duplicate_attribute(orders.name("id"))}"
+    == `the element already has the attribute {urn:orders}id`
+}
