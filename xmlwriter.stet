@@ -13,6 +13,7 @@ import ./core/tag { Element, Tag }
 
 pub type Name = names.Name
 pub type Namespace = names.Namespace
+pub type Part = names.Part
 pub type Refusal = refusal.Refusal
 
 // The namespace of xml:lang and xml:space, which is always in scope.
@@ -47,6 +48,17 @@ pub fn Writer.start(edit self, take name: Name) fails Refusal {
 
 // Adds an attribute to the element that was just started, before any of its content.
 pub fn Writer.attribute(edit self, take name: Name, value: Str) fails Refusal {
+  @mixed_attribute(name, [:text(value)])
+}
+
+// Adds an attribute whose value is a name, such as xsi:type="xs:date".
+pub fn Writer.name_attribute(edit self, take name: Name, take value: Name) fails Refusal {
+  @mixed_attribute(name, [:name(value)])
+}
+
+// Adds an attribute whose value mixes text and names, such as a list of types or a path. Nothing is
+// put between the parts, so give any separators as text.
+pub fn Writer.mixed_attribute(edit self, take name: Name, take value: List<Part>) fails Refusal {
   edit pending = @pending else fail :no_start_tag
   pending.add_attribute(name, value)
 }

@@ -112,3 +112,47 @@ test "a refusal says what was wrong" {
   expect "{Refusal.duplicate_attribute(orders.name("id"))}"
     == `the element already has the attribute {urn:orders}id`
 }
+
+test "a name in a value gets a prefix, and gives way to an attribute's" {
+  var writer = started(Name("a"))
+  writer.name_attribute(Name("type"), offers.name("Sale"))
+  writer.attribute(orders.name("id"), "1")
+  expect writer.end_all()
+    == `<a xmlns:o="urn:orders" xmlns:ns1="urn:offers" type="ns1:Sale" o:id="1"/>`
+}
+
+test "a value in no namespace moves its own element out of the default one" {
+  var writer = started(page.name("a"))
+  writer.start(page.name("b"))
+  writer.name_attribute(Name("type"), Name("Plain"))
+  expect writer.end_all()
+    == `<a xmlns="urn:page"><ns1:b xmlns="" xmlns:ns1="urn:page" type="Plain"/></a>`
+}
+
+test "the default namespace is kept while a value relies on it" {
+  var writer = started(page.name("a"))
+  writer.start(Namespace("urn:other", "").name("b"))
+  writer.name_attribute(Name("type"), page.name("Cover"))
+  expect writer.end_all() == `<a xmlns="urn:page"><ns1:b xmlns:ns1="urn:other" type="Cover"/></a>`
+}
+
+test "a name in a path never relies on the default namespace" {
+  var writer = started(page.name("a"))
+  writer.mixed_attribute(Name("select"), [
+    :path_name(page.name("b")),
+    :text("/@"),
+    :path_name(Name("c")),
+    :text("<1"),
+  ])
+  expect writer.end_all() == `<a xmlns="urn:page" xmlns:ns1="urn:page" select="ns1:b/@c&lt;1"/>`
+}
+
+test "a refused value declares nothing" {
+  var writer = started(Name("a"))
+  expect writer.name_attribute(orders.name("b"), Name("xs:int")) fails :invalid_name("xs:int")
+  expect writer.mixed_attribute(Name("b"), [
+    :name(offers.name("c")),
+    :text("\u{8}"),
+  ]) fails :forbidden_character(_)
+  expect writer.end_all() == "<a/>"
+}

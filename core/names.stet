@@ -24,3 +24,9 @@ pub Name is Shown {
     if @namespace.uri == "" { @local } else { "\{{@namespace.uri}}{@local}" }
   }
 }
+
+// A piece of an attribute's value.
+pub type Part =
+  | text(Text)
+  | name(Name)  // Read as XML Schema reads a QName, where no prefix means the default namespace.
+  | path_name(Name)  // Read as XPath 1.0 reads a name, where no prefix means no namespace.

@@ -1,12 +1,12 @@
 // A start tag that's still taking attributes. Its prefixes are only chosen once it's complete,
 // since a later name can change how an earlier one has to be spelled.
 
-import ./names { Name }
+import ./names { Name, Part }
 import ./refusal { Refusal, check_attribute_name, check_characters, check_name }
 import ./scope { Frame, Scope, Use }
 import ./syntax
 
-data Attribute { name: Name, value: Text }
+data Attribute { name: Name, value: List<Part> }
 
 // An attribute's key is its namespace and its local name, since its prefix makes no difference.
 pub type Tag { name: Name, attributes: Map<(Text, Text), Attribute> = Map() }
@@ -19,9 +19,15 @@ pub fn Tag.new(take name: Name) -> Tag fails Refusal {
   Tag { name }
 }
 
-pub fn Tag.add_attribute(edit self, take name: Name, value: Str) fails Refusal {
+pub fn Tag.add_attribute(edit self, take name: Name, take value: List<Part>) fails Refusal {
   check_attribute_name(name)
-  check_characters(value)
+  for part in value {
+    match part {
+      :text(text) => check_characters(text)
+      :name(inner) | :path_name(inner) => check_name(inner)
+    }
+  }
+
   key: (Text, Text) = (name.namespace.uri, name.local)
   if @attributes.has(key) { fail :duplicate_attribute(name) }
   @attributes.put(key, Attribute { name, value })
@@ -39,17 +45,32 @@ pub fn Tag.write(self, edit scope: Scope, edit out: Text) -> Element {
     out.push(' ')
     add_name(edit out, scope, attribute.name, false)
     out.add("=\"")
-    syntax.add_value(edit out, attribute.value)
+    for part in attribute.value {
+      match part {
+        :text(text) => syntax.add_value(edit out, text)
+        :name(name) | :path_name(name) => add_name(edit out, scope, name, part is :name(_))
+      }
+    }
+
     out.push('"')
   }
 
   Element { spelling, frame }
 }
 
+// Names inside values come last, so the tag's own names get their preferred prefixes first.
 fn Tag.used(self) -> List<Use> {
   var used: List<Use> = [Use { namespace: @name.namespace, follows_default: true }]
   for _, attribute in @attributes {
     used.push(Use { namespace: attribute.name.namespace, follows_default: false })
+  }
+
+  for _, attribute in @attributes {
+    for part in attribute.value {
+      if part is :name(name) | :path_name(name) {
+        used.push(Use { namespace: name.namespace, follows_default: part is :name(_) })
+      }
+    }
   }
 
   used
