@@ -63,6 +63,21 @@ pub fn Writer.mixed_attribute(edit self, take name: Name, take value: List<Part>
   pending.add_attribute(name, value)
 }
 
+// Brings a namespace into scope on the element that was just started, so that its descendants don't
+// each have to declare it. This only makes the output shorter, and is never needed.
+pub fn Writer.declare(edit self, take namespace: Namespace) fails Refusal {
+  edit pending = @pending else fail :no_start_tag
+  pending.declare(namespace)
+}
+
+// Writes a whole element that holds only text.
+pub fn Writer.element(edit self, take name: Name, text: Str) fails Refusal {
+  check_characters(text)  // Once the element has been started, it's too late to refuse.
+  @start(name)
+  @text(text)
+  @end()
+}
+
 // Writes text, escaped. Outside the root it can only be whitespace.
 pub fn Writer.text(edit self, text: Str) fails Refusal {
   check_characters(text)

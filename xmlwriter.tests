@@ -156,3 +156,30 @@ test "a refused value declares nothing" {
   ]) fails :forbidden_character(_)
   expect writer.end_all() == "<a/>"
 }
+
+test "a namespace that's declared early serves every child" {
+  var writer = started(Name("a"))
+  writer.declare(orders)
+  writer.declare(orders)
+  writer.element(orders.name("b"), "1")
+  expect writer.declare(offers) fails :no_start_tag
+  writer.start(orders.name("b"))
+  writer.declare(orders)
+  expect writer.end_all() == `<a xmlns:o="urn:orders"><o:b>1</o:b><o:b/></a>`
+}
+
+test "the default namespace can be given a prefix too" {
+  var writer = started(page.name("a"))
+  writer.declare(page)
+  writer.declare(Namespace(page.uri, "p"))
+  writer.start(page.name("b"))
+  writer.attribute(page.name("c"), "")
+  expect writer.end_all() == `<a xmlns="urn:page" xmlns:p="urn:page"><b p:c=""/></a>`
+}
+
+test "an element with forbidden text isn't started" {
+  var writer = Writer()
+  expect writer.element(Name("a"), "\u{0}") fails :forbidden_character(_)
+  writer.element(Name("b"), "c")
+  expect writer.finish() == "<b>c</b>"
+}

@@ -1,15 +1,19 @@
 // A start tag that's still taking attributes. Its prefixes are only chosen once it's complete,
 // since a later name can change how an earlier one has to be spelled.
 
-import ./names { Name, Part }
-import ./refusal { Refusal, check_attribute_name, check_characters, check_name }
+import ./names { Name, Namespace, Part }
+import ./refusal { Refusal, check_attribute_name, check_characters, check_name, check_namespace }
 import ./scope { Frame, Scope, Use }
 import ./syntax
 
 data Attribute { name: Name, value: List<Part> }
 
 // An attribute's key is its namespace and its local name, since its prefix makes no difference.
-pub type Tag { name: Name, attributes: Map<(Text, Text), Attribute> = Map() }
+pub type Tag {
+  name: Name,
+  requested: List<Namespace> = [],
+  attributes: Map<(Text, Text), Attribute> = Map(),
+}
 
 // An element whose start tag has been written.
 pub data Element { spelling: Text, frame: Frame }
@@ -17,6 +21,11 @@ pub data Element { spelling: Text, frame: Frame }
 pub fn Tag.new(take name: Name) -> Tag fails Refusal {
   check_name(name)
   Tag { name }
+}
+
+pub fn Tag.declare(edit self, take namespace: Namespace) fails Refusal {
+  check_namespace(namespace)
+  @requested.push(namespace)
 }
 
 pub fn Tag.add_attribute(edit self, take name: Name, take value: List<Part>) fails Refusal {
@@ -61,6 +70,11 @@ pub fn Tag.write(self, edit scope: Scope, edit out: Text) -> Element {
 // Names inside values come last, so the tag's own names get their preferred prefixes first.
 fn Tag.used(self) -> List<Use> {
   var used: List<Use> = [Use { namespace: @name.namespace, follows_default: true }]
+  for namespace in @requested {
+    // A caller who names a prefix may want it for attributes, which the default wouldn't serve.
+    used.push(Use { namespace, follows_default: namespace.prefix is none | some("") })
+  }
+
   for _, attribute in @attributes {
     used.push(Use { namespace: attribute.name.namespace, follows_default: false })
   }
