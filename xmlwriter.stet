@@ -11,6 +11,8 @@ import ./core/scope { Scope }
 import ./core/syntax
 import ./core/tag { Element, Tag }
 
+pub type Flaw = refusal.Flaw
+
 pub type Name = names.Name
 pub type Namespace = names.Namespace
 pub type Part = names.Part

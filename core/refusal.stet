@@ -13,6 +13,16 @@ pub type Refusal =
   | text_outside_root
   | second_root
   | unfinished
+  | malformed_fragment(Flaw, Int)  // The number is the byte at which the faulty tag or text begins.
+
+pub table Flaw    | description: Str {
+  bad_tag         | "a broken tag"
+  bad_reference   | "an & that doesn't begin a known entity or an allowed character"
+  bad_comment     | "a comment that isn't closed at its first --"
+  bad_instruction | "a broken processing instruction or XML declaration"
+  bad_cdata       | "only one end of a CDATA section"
+  doctype         | "a DOCTYPE"
+}
 
 pub Refusal is Shown {
   fn text(self) -> Text {
@@ -26,6 +36,7 @@ pub Refusal is Shown {
       :text_outside_root => "only whitespace is allowed outside the root element"
       :second_root => "the document already has a root element"
       :unfinished => "the document has no root element, or hasn't ended it"
+      :malformed_fragment(flaw, at) => "the fragment has {flaw.description} at byte {at}"
     }
   }
 }
