@@ -5,6 +5,7 @@
 
 pub module
 
+import ./core/fragment as fragments
 import ./core/names
 import ./core/refusal { check_characters }
 import ./core/scope { Scope }
@@ -13,6 +14,7 @@ import ./core/tag { Element, Tag }
 
 pub type Flaw = refusal.Flaw
 
+pub type Fragment = fragments.Fragment
 pub type Name = names.Name
 pub type Namespace = names.Namespace
 pub type Part = names.Part
@@ -90,6 +92,18 @@ pub fn Writer.text(edit self, text: Str) fails Refusal {
     if not syntax.is_whitespace(text) { fail :text_outside_root }
     @output.add(text)  // XML allows no references here, so a carriage return isn't escaped.
   }
+}
+
+// Writes a fragment, leaving out the declarations that are already in scope. It may be the root.
+pub fn Writer.splice(edit self, fragment: Fragment) fails Refusal {
+  if @depth() == 0 {
+    if fragment.root_count > 1 or (fragment.root_count == 1 and @has_root) { fail :second_root }
+    if fragment.has_outer_text { fail :text_outside_root }
+  }
+
+  @close_start_tag()
+  fragments.add_fragment(edit @output, fragment, @scope)
+  if fragment.root_count > 0 { @has_root = true }
 }
 
 // Ends the innermost open element.

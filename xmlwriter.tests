@@ -183,3 +183,37 @@ test "an element with forbidden text isn't started" {
   writer.element(Name("b"), "c")
   expect writer.finish() == "<b>c</b>"
 }
+
+test "another writer's document can be spliced in, more than once" {
+  var other = Writer()
+  other.start(offers.name("b"))
+  other.name_attribute(Name("type"), offers.name("Sale"))
+  offer = Fragment.parse(other.end_all())
+
+  var clashing = started(orders.name("a")), matching = started(offers.name("a"))
+  clashing.splice(offer)
+  clashing.start(orders.name("c"))
+  matching.splice(offer)
+  expect clashing.end_all()
+    == `<o:a xmlns:o="urn:orders"><o:b xmlns:o="urn:offers" type="o:Sale"/><o:c/></o:a>`
+  expect matching.end_all() == `<o:a xmlns:o="urn:offers"><o:b type="o:Sale"/></o:a>`
+}
+
+test "a fragment may be the root, but not a second one" {
+  var writer = Writer()
+  expect writer.splice(Fragment.parse("<a/><b/>")) fails :second_root
+  expect writer.splice(Fragment.parse(each("<a/>b", "&#13;"))) fails :text_outside_root
+  writer.splice(Fragment.parse("<!--a-->\n"))
+  writer.splice(Fragment.parse("<b/>"))
+  expect writer.splice(Fragment.parse("<c/>")) fails :second_root
+  expect writer.start(Name("c")) fails :second_root
+  expect writer.finish() == "<!--a-->\n<b/>"
+}
+
+test "a fragment's edges don't combine with the text beside it" {
+  var writer = started(Name("a"))
+  writer.text("]]")
+  writer.splice(Fragment.parse(">\r"))
+  writer.text("\n")
+  expect writer.end_all() == "<a>]]&gt;\n\n</a>"
+}

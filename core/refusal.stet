@@ -15,13 +15,18 @@ pub type Refusal =
   | unfinished
   | malformed_fragment(Flaw, Int)  // The number is the byte at which the faulty tag or text begins.
 
-pub table Flaw    | description: Str {
-  bad_tag         | "a broken tag"
-  bad_reference   | "an & that doesn't begin a known entity or an allowed character"
-  bad_comment     | "a comment that isn't closed at its first --"
-  bad_instruction | "a broken processing instruction or XML declaration"
-  bad_cdata       | "only one end of a CDATA section"
-  doctype         | "a DOCTYPE"
+pub table Flaw        | description: Str {
+  bad_tag             | "a broken tag"
+  bad_reference       | "an & that doesn't begin a known entity or an allowed character"
+  bad_comment         | "a comment that isn't closed at its first --"
+  bad_instruction     | "a broken processing instruction or XML declaration"
+  bad_cdata           | "only one end of a CDATA section"
+  doctype             | "a DOCTYPE"
+  mismatched_end      | "an end tag that doesn't match"
+  unclosed_element    | "an element that's still open"
+  undeclared_prefix   | "a prefix that it doesn't declare"
+  bad_declaration     | "a namespace declaration that XML forbids"
+  duplicate_attribute | "a duplicate attribute"
 }
 
 pub Refusal is Shown {

@@ -56,6 +56,16 @@ pub fn add_text(edit out: Text, text: Str) { add_escaped(edit out, text, special
 // Adds all or part of a value that's between double quotes.
 pub fn add_value(edit out: Text, value: Str) { add_escaped(edit out, value, special_in_value) }
 
+pub fn add_attribute(edit out: Text, spelling: Str, value: Str) {
+  out.add(" {spelling}=\"")
+  add_value(edit out, value)
+  out.push('"')
+}
+
+pub fn add_declaration(edit out: Text, prefix: Str, uri: Str) {
+  add_attribute(edit out, if prefix == "" { "xmlns" } else { "xmlns:{prefix}" }, uri)
+}
+
 fn add_escaped(edit out: Text, text: Str, special: AsciiSet) {
   var rest = text
   while rest.find_in(special) is some(at) {

@@ -48,7 +48,9 @@ pub fn Tag.write(self, edit scope: Scope, edit out: Text) -> Element {
   var spelling = ""
   add_name(edit spelling, scope, @name, true)
   out.add("<{spelling}")
-  for binding in frame.declared { add_declaration(edit out, binding.prefix, binding.uri) }
+  for binding in frame.declared {
+    syntax.add_declaration(edit out, binding.prefix, binding.uri)
+  }
 
   for _, attribute in @attributes {
     out.push(' ')
@@ -96,10 +98,4 @@ fn add_name(edit out: Text, scope: Scope, name: Name, follows_default: Bool) {
 
   if prefix != "" { out.add("{prefix}:") }
   out.add(name.local)
-}
-
-fn add_declaration(edit out: Text, prefix: Str, uri: Str) {
-  if prefix == "" { out.add(" xmlns=\"") } else { out.add(" xmlns:{prefix}=\"") }
-  syntax.add_value(edit out, uri)
-  out.push('"')
 }

@@ -1,0 +1,164 @@
+// XML that was built elsewhere, checked and ready to be spliced into any document.
+//
+// A fragment keeps its own prefixes, and hides the document's where they clash. Renaming them isn't
+// safe, since only its schema could say which values hold names.
+
+import ./names { xml_uri, xmlns_uri }
+import ./refusal { Refusal }
+import ./scope { Binding, Scope }
+import ./syntax { add_attribute, add_declaration }
+import ./tokens { RawName, RawTag, Reader }
+
+// A declaration that's only written if the document lacks it, and the markup that leads up to it.
+data Piece { markup: Text, binding: Binding }
+
+pub type Fragment {
+  pieces: List<Piece> = [],
+  tail: Text = "",                            // The markup after the last piece.
+  pub readonly root_count: Size = 0,          // How many elements are at its top level.
+  pub readonly has_outer_text: Bool = false,  // Whether more than plain whitespace is beside them.
+}
+
+// Reads any mix of elements, text, comments and processing instructions. It has to be well-formed,
+// and to declare the prefixes that it uses, since a document may not have given out those that its
+// caller preferred.
+pub fn Fragment.parse(xml: Str) -> Fragment fails Refusal {
+  var parser = Parser { reader: Reader(xml) }
+  parser.bind("xml", xml_uri)
+  while parser.reader.next() is some(token) {
+    match token {
+      :start(tag) => parser.start(tag)
+      :end(spelling) => parser.end(spelling)
+      :text(text) => parser.text(text)
+      :comment_or_instruction(markup) => parser.fragment.tail.add(markup)
+    }
+  }
+
+  if not parser.open.is_empty() { fail parser.reader.malformed(:unclosed_element) }
+  parser.fragment
+}
+
+pub fn add_fragment(edit out: Text, fragment: Fragment, scope: Scope) {
+  for Piece { markup, binding } in fragment.pieces {
+    out.add(markup)
+    if scope.resolve(binding.prefix) != binding.uri {
+      add_declaration(edit out, binding.prefix, binding.uri)
+    }
+  }
+
+  out.add(fragment.tail)
+}
+
+data OpenElement { spelling: Text, declared: List<Text> }
+
+// A namespace's id is its position in `uris`. Comparing ids keeps a hostile fragment from having a
+// huge name hashed again for each of its attributes.
+type Parser {
+  reader: Reader,
+  fragment: Fragment = Fragment {},
+  open: List<OpenElement> = [],
+  uris: Set<Text> = Set(),
+  ids_by_prefix: Map<Text, List<Int>> = Map(),  // The innermost binding is last.
+}
+
+fn Parser.start(edit self, tag: RawTag) fails Refusal {
+  @fragment.tail.add("<{tag.name.spelling}")
+  var declared = List<Text>()
+  for attribute in tag.attributes {
+    prefix = declared_prefix(attribute.name) else continue
+    @declare(prefix, attribute.value)
+    declared.push(prefix)
+  }
+
+  // The document's default namespace mustn't capture the fragment's names, even those in values.
+  if @id_of("") is none {
+    @declare("", "")
+    declared.push("")
+  }
+
+  @check_names(tag)
+  for attribute in tag.attributes {
+    if declared_prefix(attribute.name) is none {
+      add_attribute(edit @fragment.tail, attribute.name.spelling, attribute.value)
+    }
+  }
+
+  if @open.is_empty() { @fragment.root_count += 1 }
+  if tag.is_empty {
+    @fragment.tail.add("/>")
+    @unbind(declared)
+  } else {
+    @fragment.tail.push('>')
+    @open.push(OpenElement { spelling: tag.name.spelling, declared })
+  }
+}
+
+fn Parser.end(edit self, spelling: Str) fails Refusal {
+  element = @open.pop() else fail @reader.malformed(:mismatched_end)
+  if element.spelling != spelling { fail @reader.malformed(:mismatched_end) }
+  @fragment.tail.add("</{spelling}>")
+  @unbind(element.declared)
+}
+
+fn Parser.text(edit self, text: Str) {
+  // A carriage return is written as a reference, which XML doesn't allow outside a root.
+  if @open.is_empty() and (not syntax.is_whitespace(text) or text.has('\r')) {
+    @fragment.has_outer_text = true
+  }
+
+  syntax.add_text(edit @fragment.tail, text)
+}
+
+// Checks that every prefix is declared, and that no two attributes have the same full name.
+fn Parser.check_names(self, tag: RawTag) fails Refusal {
+  if @id_of(tag.name.prefix) is none { fail @reader.malformed(:undeclared_prefix) }
+  var seen = Set<(Int?, Str)>()
+  for attribute in tag.attributes {
+    name = attribute.name
+    key: (Int?, Str) = if name.prefix is "" | "xmlns" {
+      (none, name.spelling)
+    } else {
+      id = @id_of(name.prefix) else fail @reader.malformed(:undeclared_prefix)
+      (id, name.local)
+    }
+
+    if not seen.put(key) { fail @reader.malformed(:duplicate_attribute) }
+  }
+}
+
+fn Parser.declare(edit self, prefix: Str, uri: Str) fails Refusal {
+  if not may_bind(prefix, uri) { fail @reader.malformed(:bad_declaration) }
+  if @id_of(prefix) is some(id) {
+    if @uris.key_at(id) != uri { add_declaration(edit @fragment.tail, prefix, uri) }
+  } else {
+    markup = replace(edit @fragment.tail, "")
+    @fragment.pieces.push(Piece { markup, binding: Binding { prefix, uri } })
+  }
+
+  @bind(prefix, uri)
+}
+
+fn Parser.id_of(self, prefix: Str) -> Int? { (try @ids_by_prefix.get(prefix)).last() }
+
+fn Parser.bind(edit self, prefix: Str, uri: Str) {
+  @uris.add(uri)
+  id = @uris.position(uri) else panic("the namespace has just been added")
+  @ids_by_prefix.get_or_insert(prefix, []).push(id)
+}
+
+fn Parser.unbind(edit self, prefixes: [Text]) {
+  for prefix in prefixes { _ = @ids_by_prefix[prefix].pop() }
+}
+
+// Returns the prefix that an attribute declares, or none if it's an ordinary one.
+fn declared_prefix(name: RawName) -> Str? {
+  if name.spelling == "xmlns" { "" } else if name.prefix == "xmlns" { name.local } else { none }
+}
+
+// Namespaces in XML 1.0, sections 3 and 5.
+fn may_bind(prefix: Str, uri: Str) -> Bool {
+  prefix != "xmlns"
+    and uri != xmlns_uri
+    and (prefix == "xml") == (uri == xml_uri)
+    and (prefix == "" or uri != "")
+}

@@ -1,0 +1,60 @@
+import ./names { Namespace }
+import ./scope { Use }
+
+// Splices a fragment where the default namespace is D, and p stands for P.
+fn spliced(xml: Str) -> Text {
+  var outer = Scope(), out = ""
+  for namespace in [Namespace("D", ""), Namespace("P", "p")] {
+    _ = outer.enter([Use { namespace, follows_default: true }])
+  }
+
+  add_fragment(edit out, Fragment.parse(xml), outer)
+  out
+}
+
+test "bindings that are in scope are left out" {
+  expect spliced(`<a xmlns="D" xmlns:p="P"><p:b xmlns:p="P"/></a>`) == "<a><p:b/></a>"
+  expect spliced("<a xmlns='D' xmlns:xml='{xml_uri}' xml:lang='en'/>") == `<a xml:lang="en"/>`
+}
+
+test "a fragment keeps the prefixes that its values may use" {
+  expect spliced(`<a t="q:T" xmlns="D" xmlns:q="P"/>`) == `<a xmlns:q="P" t="q:T"/>`
+}
+
+test "a binding that the fragment has hidden is declared again" {
+  expect spliced(`<a xmlns="D" xmlns:p="Q"><p:b xmlns:p="P"/></a>`)
+    == `<a xmlns:p="Q"><p:b xmlns:p="P"/></a>`
+}
+
+test "the document's default namespace doesn't leak in" {
+  expect spliced(`<a><b/></a>c<p:d xmlns:p="P" t="T"/>`)
+    == `<a xmlns=""><b/></a>c<p:d xmlns="" t="T"/>`
+}
+
+test "tags have to nest" {
+  expect spliced("<a></b>") fails :malformed_fragment(:mismatched_end, 3)
+  expect spliced("</root><root>") fails :malformed_fragment(:mismatched_end, 0)
+  expect spliced("<a><b/>") fails :malformed_fragment(:unclosed_element, 7)
+}
+
+test "a fragment can't borrow the document's prefixes" {
+  expect spliced(
+    each("<p:a/>", "<a p:b=''/>", "<a xmlns:p='P'/><p:a/>", "<xmlns:a/>")
+  ) fails :malformed_fragment(:undeclared_prefix, _)
+}
+
+test "reserved and empty bindings are refused" {
+  binding = each(
+    "xmlns:p=''",
+    "xmlns:xml='P'",
+    "xmlns:xmlns='P'",
+    "xmlns='{xml_uri}'",
+    "xmlns:p='{xmlns_uri}'",
+  )
+  expect spliced("<a {binding}/>") fails :malformed_fragment(:bad_declaration, 0)
+}
+
+test "duplicate attributes are refused, however they're spelled" {
+  pair = each("b='' b=''", "xmlns='D' xmlns='D'", "p:b='' q:b='' xmlns:p='P' xmlns:q='&#80;'")
+  expect spliced("<a {pair}/>") fails :malformed_fragment(:duplicate_attribute, 0)
+}
