@@ -1,0 +1,71 @@
+// Writes documents that are large in each direction. Work that grew with the square of a size would
+// take minutes here.
+
+import xmlwriter { Fragment, Name, Namespace, Writer }
+
+const count = 200_000
+
+fn long() {
+  rows = Namespace("http://example.com/schemas/rows", "r")
+  var writer = Writer()
+  writer.start(rows.name("table"))
+  writer.text("\n")
+  _ = writer.drain()
+  for n in 0..count {
+    writer.start(rows.name("row"))
+    writer.attribute(Name("id"), "{n}")
+    writer.name_attribute(Name("type"), rows.name("Plain"))
+    writer.text("fish & chips")
+    writer.end()
+    chunk = writer.drain()
+    if chunk != "<r:row id=\"{n}\" type=\"r:Plain\">fish &amp; chips</r:row>" {
+      panic("wrote {chunk}")
+    }
+  }
+}
+
+fn deep() {
+  var writer = Writer()
+  for n in 0..count { writer.start(Namespace("urn:{n}", "p").name("a")) }
+  for _ in 0..count { writer.end() }
+  check_splice(writer.finish())
+}
+
+fn wide() {
+  var writer = Writer()
+  writer.start(Name("a"))
+  for n in 0..count { writer.attribute(Namespace("urn:{n}", "p").name("b"), "") }
+  writer.end()
+  check_splice(writer.finish())
+}
+
+fn much_text() {
+  var writer = Writer()
+  writer.element(Name("a"), "größer > kleiner\r\n".repeat(10 * count))
+  check_splice(writer.finish())
+}
+
+fn huge_namespace() {
+  check_splice("<a xmlns:p=\"{"u".repeat(10 * count)}\">{`<b p:c=""/>`.repeat(count)}</a>")
+}
+
+// A document that's spliced in as the root has to come out as it went in.
+fn check_splice(xml: Str) {
+  var writer = Writer()
+  writer.splice(Fragment.parse(xml))
+  if writer.finish() != xml { panic("splicing changed a document of {xml.size} bytes") }
+}
+
+fn timed<E>(label: Str, work: fn() fails E) fails E {
+  start = Clock.monotonic()
+  work()
+  Console.print("{label}: {Clock.monotonic() - start}")
+}
+
+fn main() {
+  timed("long", () => long())
+  timed("deep", () => deep())
+  timed("wide", () => wide())
+  timed("much text", () => much_text())
+  timed("huge namespace", () => huge_namespace())
+}
