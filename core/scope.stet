@@ -18,6 +18,10 @@ pub type Scope {
   prefix_by_uri: Map<Text, Text> = Map(),
   last_invented: Size = 0,  // The prefixes ns1, ns2 and so on are taken, up to this number.
 }
+  // Prefixes and namespaces are paired one to one.
+  claim every uri, prefix in @prefix_by_uri { @uri_by_prefix.get(prefix) == uri }
+  claim every prefix, uri in @uri_by_prefix { @prefix_by_uri.get(uri) == prefix }
+  claim not @uri_by_prefix.has("") and not @prefix_by_uri.has("")
 
 // What `leave` needs to undo an `enter`.
 pub type Frame { pub readonly declared: List<Binding>, outer_default: Text?, last_invented: Size }
@@ -39,12 +43,26 @@ pub fn Scope.resolve(self, prefix: Str) -> Str? {
 pub fn Scope.prefix_for(self, uri: Str, follows_default: Bool) -> Str? {
   from self
 
+  // A parser finds the namespace that was asked for.
+  claim if result is some(prefix) {
+    if prefix == "" and not follows_default { uri == "" } else { @resolve(prefix) == uri }
+  }
+
   is_bare = if follows_default { uri == @default_uri } else { uri == "" }
   if is_bare { "" } else { try @prefix_by_uri.get(uri) }
 }
 
 // Declares what a start tag lacks. Where preferences clash, the earlier use wins.
 pub fn Scope.enter(edit self, used: [Use]) -> Frame {
+  // Every name can then be written, whatever was preferred.
+  claim every use in used { not @lacks(use) }
+
+  // What's declared wasn't in scope before, and is now.
+  claim every binding in result.declared { is_new(binding, old self, self) }
+
+  // Nothing changes without being declared.
+  claim changes_only(result.declared, old self, self)
+
   last_invented = @last_invented
   var declared = List<Binding>(), outer_default: Text? = none
   if @new_default(used) is some(uri) {
@@ -54,12 +72,21 @@ pub fn Scope.enter(edit self, used: [Use]) -> Frame {
 
   // Preferences go first, so that an invented prefix can't take the place of one.
   for use in used {
+    invariant every binding in declared { is_new(binding, old self, self) }
+    invariant changes_only(declared, old self, self)
+    invariant if relies_on_default(used, "") { @default_uri == "" }
+
     if @lacks(use) and use.namespace.prefix is some(prefix) and @is_free(prefix) {
       declared.push(@bind(prefix, use.namespace.uri))
     }
   }
 
-  for use in used {
+  for at, use in used {
+    invariant every binding in declared { is_new(binding, old self, self) }
+    invariant changes_only(declared, old self, self)
+    invariant if relies_on_default(used, "") { @default_uri == "" }
+    invariant every earlier in used[..at] { not @lacks(earlier) }
+
     if @lacks(use) {
       prefix = @invent_prefix()
       declared.push(@bind(prefix, use.namespace.uri))
@@ -118,7 +145,20 @@ fn Scope.invent_prefix(edit self) -> Text {
 }
 
 fn Scope.bind(edit self, prefix: Str, uri: Str) -> Binding {
+  proved require @is_free(prefix) and uri != "" and not @prefix_by_uri.has(uri)
+
   @uri_by_prefix[prefix] = uri
   @prefix_by_uri[uri] = prefix
   Binding { prefix, uri }
+}
+
+spec fn is_new(binding: Binding, before: Scope, after: Scope) -> Bool {
+  before.resolve(binding.prefix) != binding.uri and after.resolve(binding.prefix) == binding.uri
+}
+
+spec fn changes_only(declared: [Binding], before: Scope, after: Scope) -> Bool {
+  every prefix: Text {
+    after.resolve(prefix) == before.resolve(prefix)
+      or any binding in declared { binding.prefix == prefix }
+  }
 }

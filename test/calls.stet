@@ -80,6 +80,8 @@ fn is_legal(text: Str) -> Bool { not text.contains("\u{b}") }
 
 // Returns whether the call should be accepted.
 fn Model.make(edit self, call: Call) -> Bool {
+  decreases Int(call is :element(_, _) | :name_value(_, _) | :path_value(_, _))
+
   match call {
     :start(name) => {
       if not is_valid(name) or (@depth == 0 and not @events.is_empty()) { return false }

@@ -35,7 +35,9 @@ const damage: List<Text> = [
 
 fn pick(edit rng: Rng, choices: [Text]) -> Text { choices[rng.below(choices.size)] }
 
-fn add_content(edit xml: Text, edit rng: Rng, depth: Int) {
+fn add_content(edit xml: Text, edit rng: Rng, depth: Size) {
+  decreases depth
+
   for _ in 0..=rng.below(2) {
     if depth == 0 or rng.below(3) == 0 {
       xml.add(pick(edit rng, leaves))
