@@ -30,6 +30,15 @@ pub type Writer {
   scope: Scope = Scope(),
   has_root: Bool = false,
 }
+  // A refused call changes nothing.
+  claim every pub method {
+    if fails { identical(self, old self) }
+  }
+
+  // A root is never forgotten, even once it has been drained.
+  claim every pub method {
+    if old @has_root { @has_root }
+  }
 
 // The output is UTF-8, which doesn't need an <?xml … ?> declaration, though some readers want one.
 pub fn Writer.new(xml_declaration: Bool = false) -> Writer {
@@ -43,6 +52,9 @@ pub fn Writer.depth(self) -> Int { @open.size + Int(@pending is not none) }
 
 // Starts the root, or a child of the innermost open element.
 pub fn Writer.start(edit self, take name: Name) fails Refusal {
+  claim fails == ((old self).is_complete() or not is_valid(old name))
+  claim if succeeds { @has_root and @depth() == (old self).depth() + 1 }
+
   if @has_root and @depth() == 0 { fail :second_root }
   started = Tag(name)
   @close_start_tag()
@@ -52,6 +64,9 @@ pub fn Writer.start(edit self, take name: Name) fails Refusal {
 
 // Adds an attribute to the element that was just started, before any of its content.
 pub fn Writer.attribute(edit self, take name: Name, value: Str) fails Refusal {
+  claim succeeds == ((old self).can_take_attribute(old name) and not has_forbidden(value))
+  claim if succeeds { @has_attribute(old name) }
+
   @mixed_attribute(name, [:text(value)])
 }
 
@@ -63,6 +78,12 @@ pub fn Writer.name_attribute(edit self, take name: Name, take value: Name) fails
 // Adds an attribute whose value mixes text and names, such as a list of types or a path. Nothing is
 // put between the parts, so give any separators as text.
 pub fn Writer.mixed_attribute(edit self, take name: Name, take value: List<Part>) fails Refusal {
+  claim succeeds == ((old self).can_take_attribute(old name) and is_valid_value(old value))
+  claim if succeeds { @has_attribute(old name) }
+  claim every other: Name {
+    if (old self).has_attribute(other) { @has_attribute(other) }
+  }
+
   edit pending = @pending else fail :no_start_tag
   pending.add_attribute(name, value)
 }
@@ -84,6 +105,8 @@ pub fn Writer.element(edit self, take name: Name, text: Str) fails Refusal {
 
 // Writes text, escaped. Outside the root it can only be whitespace.
 pub fn Writer.text(edit self, text: Str) fails Refusal {
+  claim if has_forbidden(text) { fails } else if (old self).depth() > 0 { succeeds }
+
   check_characters(text)
   if @depth() > 0 {
     @close_start_tag()
@@ -96,6 +119,10 @@ pub fn Writer.text(edit self, text: Str) fails Refusal {
 
 // Writes a fragment, leaving out the declarations that are already in scope. It may be the root.
 pub fn Writer.splice(edit self, fragment: Fragment) fails Refusal {
+  claim if (old self).depth() == 0 and Int(old @has_root) + fragment.root_count > 1 { fails }
+  claim if succeeds and fragment.root_count > 0 { @has_root }
+  claim if (old self).depth() > 0 { succeeds }
+
   if @depth() == 0 {
     if fragment.root_count > 1 or (fragment.root_count == 1 and @has_root) { fail :second_root }
     if fragment.has_outer_text { fail :text_outside_root }
@@ -108,6 +135,9 @@ pub fn Writer.splice(edit self, fragment: Fragment) fails Refusal {
 
 // Ends the innermost open element.
 pub fn Writer.end(edit self) fails Refusal {
+  claim fails == ((old self).depth() == 0)
+  claim if succeeds { @depth() == (old self).depth() - 1 }
+
   if @pending.take() is some(pending) {
     element = pending.write(edit @scope, edit @output)
     @output.add("/>")
@@ -121,10 +151,16 @@ pub fn Writer.end(edit self) fails Refusal {
 
 // Removes and returns what's been written so far, apart from a start tag that can still take
 // attributes.
-pub fn Writer.drain(edit self) -> Text { replace(edit @output, "") }
+pub fn Writer.drain(edit self) -> Text {
+  claim result == old @output and identical(self, Writer { ..old self, output: "" })
+
+  replace(edit @output, "")
+}
 
 // Drains the rest of the document, and fails unless its root has been ended.
 pub fn Writer.finish(edit self) -> Text fails Refusal {
+  claim succeeds == (old self).is_complete()
+
   if not @has_root or @depth() > 0 { fail :unfinished }
   @drain()
 }
@@ -134,3 +170,34 @@ fn Writer.close_start_tag(edit self) {
   @open.push(pending.write(edit @scope, edit @output))
   @output.push('>')
 }
+
+// The terms that the claims above are written in.
+
+spec fn Writer.is_complete(self) -> Bool { @has_root and @pending is none and @open.is_empty() }
+
+spec fn Writer.has_attribute(self, name: Name) -> Bool {
+  @pending is some(pending) and pending.has_attribute(name)
+}
+
+spec fn Writer.can_take_attribute(self, name: Name) -> Bool {
+  is_declaration = name.namespace.uri == "" and name.local == "xmlns"
+  @pending is not none and not @has_attribute(name) and is_valid(name) and not is_declaration
+}
+
+spec fn is_valid(name: Name) -> Bool {
+  syntax.is_ncname(name.local)
+    and not has_forbidden(name.namespace.uri)
+    and name.namespace.uri != names.xmlns_uri
+    and if name.namespace.prefix is some(prefix) { prefix == "" or syntax.is_ncname(prefix) }
+}
+
+spec fn is_valid_value(value: [Part]) -> Bool {
+  every part in value {
+    match part {
+      :text(text) => not has_forbidden(text)
+      :name(name) | :path_name(name) => is_valid(name)
+    }
+  }
+}
+
+spec fn has_forbidden(text: Str) -> Bool { not text.char_list().all(syntax.is_allowed) }

@@ -4,6 +4,8 @@ pub const whitespace = ascii_set(" \t\n\r")
 
 // Returns the first character that XML has no way to write, even as a reference.
 pub fn first_forbidden(text: Str) -> Char? {
+  claim (result is none) == text.char_list().all(is_allowed)
+
   for c in text.chars {
     if not is_allowed(c) { return c }
   }

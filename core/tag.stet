@@ -42,6 +42,10 @@ pub fn Tag.add_attribute(edit self, take name: Name, take value: List<Part>) fai
   @attributes.put(key, Attribute { name, value })
 }
 
+pub spec fn Tag.has_attribute(self, name: Name) -> Bool {
+  @attributes.has((name.namespace.uri, name.local))
+}
+
 // Enters the element's scope, and writes all of the tag but its closing > or />.
 pub fn Tag.write(self, edit scope: Scope, edit out: Text) -> Element {
   frame = scope.enter(@used())

@@ -58,6 +58,8 @@ fn add_content(edit xml: Text, edit rng: Rng, depth: Size) {
       xml.add("/>")
     } else {
       xml.add(">")
+
+      // allow(deep-input): the depth starts at 3.
       add_content(edit xml, edit rng, depth - 1)
       xml.add("</{name}>")
     }
