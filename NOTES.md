@@ -14,3 +14,9 @@
 
 ## Other rules
 - The output is XML 1.0 (fifth edition) with Namespaces 1.0.
+- Where preferences clash on one tag, the element's wins, then those given to `declare`, then the attributes', and then those of names inside values.
+- The writer's own calls never rebind a prefix that's in scope. They replace the default namespace only if no name on the tag relies on it, or to clear it for a name in no namespace.
+- Preferring xml or xmlns for another namespace counts as a clash. A preferred prefix that isn't a valid name is refused, even if it wouldn't have been used.
+- Namespace names are compared exactly, and aren't checked to be URIs.
+- Empty text or an empty fragment counts as content, so no attribute may follow it, and the element is written as `<a></a>`.
+- A fragment's byte order mark and XML declaration are dropped, whatever version or encoding that names. Its whitespace is kept.
