@@ -108,6 +108,7 @@ test "calls that are out of order are refused" {
 }
 
 test "a refusal says what was wrong" {
+  expect "{Refusal.malformed_fragment(:doctype, 7)}" == "the fragment has a DOCTYPE at byte 7"
   expect "{Refusal.forbidden_character('\u{1b}')}" == "XML forbids the character U+001B"
   expect "{Refusal.duplicate_attribute(orders.name("id"))}"
     == `the element already has the attribute {urn:orders}id`

@@ -55,6 +55,7 @@ test "a reference has to stand for a character that XML allows" {
     "&#x100000041;",
   )
   expect summary(broken) fails :malformed_fragment(:bad_reference, 0)
+  expect summary("<a b='{broken}'>") fails :malformed_fragment(:bad_reference, 0)
 }
 
 test "other broken markup is refused" {
