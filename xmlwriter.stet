@@ -72,6 +72,9 @@ pub fn Writer.attribute(edit self, take name: Name, value: Str) fails Refusal {
 
 // Adds an attribute whose value is a name, such as xsi:type="xs:date".
 pub fn Writer.name_attribute(edit self, take name: Name, take value: Name) fails Refusal {
+  claim succeeds == ((old self).can_take_attribute(old name) and is_valid(old value))
+  claim if succeeds { @has_attribute(old name) }
+
   @mixed_attribute(name, [:name(value)])
 }
 
@@ -91,12 +94,17 @@ pub fn Writer.mixed_attribute(edit self, take name: Name, take value: List<Part>
 // Brings a namespace into scope on the element that was just started, so that its descendants don't
 // each have to declare it. This only makes the output shorter, and is never needed.
 pub fn Writer.declare(edit self, take namespace: Namespace) fails Refusal {
+  claim succeeds == (old @pending is not none and is_valid_namespace(old namespace))
+
   edit pending = @pending else fail :no_start_tag
   pending.declare(namespace)
 }
 
 // Writes a whole element that holds only text.
 pub fn Writer.element(edit self, take name: Name, text: Str) fails Refusal {
+  claim fails == ((old self).is_complete() or not is_valid(old name) or has_forbidden(text))
+  claim if succeeds { @has_root and @depth() == (old self).depth() }
+
   check_characters(text)  // Once the element has been started, it's too late to refuse.
   @start(name)
   @text(text)
@@ -105,7 +113,9 @@ pub fn Writer.element(edit self, take name: Name, text: Str) fails Refusal {
 
 // Writes text, escaped. Outside the root it can only be whitespace.
 pub fn Writer.text(edit self, text: Str) fails Refusal {
-  claim if has_forbidden(text) { fails } else if (old self).depth() > 0 { succeeds }
+  claim succeeds == if (old self).depth() > 0 { not has_forbidden(text) } else { is_blank(text) }
+  claim if has_forbidden(text) { fails }
+  claim @depth() == (old self).depth()
 
   check_characters(text)
   if @depth() > 0 {
@@ -119,9 +129,11 @@ pub fn Writer.text(edit self, text: Str) fails Refusal {
 
 // Writes a fragment, leaving out the declarations that are already in scope. It may be the root.
 pub fn Writer.splice(edit self, fragment: Fragment) fails Refusal {
-  claim if (old self).depth() == 0 and Int(old @has_root) + fragment.root_count > 1 { fails }
-  claim if succeeds and fragment.root_count > 0 { @has_root }
-  claim if (old self).depth() > 0 { succeeds }
+  spec has_second_root = Int(old @has_root) + fragment.root_count > 1
+
+  claim fails == ((old self).depth() == 0 and (has_second_root or fragment.has_outer_text))
+  claim if succeeds { @has_root == (old @has_root or fragment.root_count > 0) }
+  claim @depth() == (old self).depth()
 
   if @depth() == 0 {
     if fragment.root_count > 1 or (fragment.root_count == 1 and @has_root) { fail :second_root }
@@ -185,10 +197,13 @@ spec fn Writer.can_take_attribute(self, name: Name) -> Bool {
 }
 
 spec fn is_valid(name: Name) -> Bool {
-  syntax.is_ncname(name.local)
-    and not has_forbidden(name.namespace.uri)
-    and name.namespace.uri != names.xmlns_uri
-    and if name.namespace.prefix is some(prefix) { prefix == "" or syntax.is_ncname(prefix) }
+  syntax.is_ncname(name.local) and is_valid_namespace(name.namespace)
+}
+
+spec fn is_valid_namespace(namespace: Namespace) -> Bool {
+  not has_forbidden(namespace.uri)
+    and namespace.uri != "http://www.w3.org/2000/xmlns/"
+    and if namespace.prefix is some(prefix) { prefix == "" or syntax.is_ncname(prefix) }
 }
 
 spec fn is_valid_value(value: [Part]) -> Bool {
@@ -201,3 +216,7 @@ spec fn is_valid_value(value: [Part]) -> Bool {
 }
 
 spec fn has_forbidden(text: Str) -> Bool { not text.char_list().all(syntax.is_allowed) }
+
+spec fn is_blank(text: Str) -> Bool {
+  every byte in text.bytes { byte is ' ' | '\t' | '\n' | '\r' }
+}

@@ -74,6 +74,32 @@ test "forbidden characters and bad names are refused, and leave the tag open" {
   expect writer.end_all() == `<a b="c"/>`
 }
 
+test "a bad namespace is refused wherever it's given" {
+  (bad, refusal) = each(
+    (Namespace("urn:\u{0}", "p"), Refusal.forbidden_character('\u{0}')),
+    (Namespace("http://www.w3.org/2000/xmlns/", "p"), Refusal.reserved_name),
+    (Namespace("urn:x", "p:q"), Refusal.invalid_name("p:q")),
+    (Namespace("", "1"), Refusal.invalid_name("1")),
+  )
+
+  var writer = started(Name("a")), refused: Refusal? = none
+  {
+    match each(0..6) {
+      0 => writer.declare(bad)
+      1 => writer.start(bad.name("b"))
+      2 => writer.element(bad.name("b"), "")
+      3 => writer.attribute(bad.name("b"), "")
+      4 => writer.name_attribute(Name("b"), bad.name("c"))
+      else => writer.mixed_attribute(Name("b"), [:text("/"), :path_name(bad.name("c"))])
+    }
+  } catch e {
+    refused = e
+  }
+
+  expect refused == refusal
+  expect writer.end_all() == "<a/>"
+}
+
 test "a declaration can't be passed off as an attribute" {
   var writer = started(Name("a"))
   expect writer.attribute(Name("xmlns"), "urn:x") fails :reserved_name
@@ -104,6 +130,8 @@ test "calls that are out of order are refused" {
   writer.text("\r\n")
   expect writer.finish() == "<a></a>\r\n"
   expect writer.start(Name("a")) fails :second_root
+  expect writer.element(Name("a"), "") fails :second_root
+  expect writer.name_attribute(Name("b"), Name("c")) fails :no_start_tag
   expect writer.finish() == ""
 }
 
