@@ -6,9 +6,10 @@
 pub module
 
 import ./core/fragment as fragments
-import ./core/names
+import ./core/names { is_valid, is_valid_namespace, is_valid_value }
 import ./core/refusal { check_characters }
 import ./core/scope { Scope }
+import ./core/standard { has_forbidden, is_blank }
 import ./core/syntax
 import ./core/tag { Element, Tag }
 
@@ -194,29 +195,4 @@ spec fn Writer.has_attribute(self, name: Name) -> Bool {
 spec fn Writer.can_take_attribute(self, name: Name) -> Bool {
   is_declaration = name.namespace.uri == "" and name.local == "xmlns"
   @pending is not none and not @has_attribute(name) and is_valid(name) and not is_declaration
-}
-
-spec fn is_valid(name: Name) -> Bool {
-  syntax.is_ncname(name.local) and is_valid_namespace(name.namespace)
-}
-
-spec fn is_valid_namespace(namespace: Namespace) -> Bool {
-  not has_forbidden(namespace.uri)
-    and namespace.uri != "http://www.w3.org/2000/xmlns/"
-    and if namespace.prefix is some(prefix) { prefix == "" or syntax.is_ncname(prefix) }
-}
-
-spec fn is_valid_value(value: [Part]) -> Bool {
-  every part in value {
-    match part {
-      :text(text) => not has_forbidden(text)
-      :name(name) | :path_name(name) => is_valid(name)
-    }
-  }
-}
-
-spec fn has_forbidden(text: Str) -> Bool { not text.char_list().all(syntax.is_allowed) }
-
-spec fn is_blank(text: Str) -> Bool {
-  every byte in text.bytes { byte is ' ' | '\t' | '\n' | '\r' }
 }

@@ -1,5 +1,7 @@
 // Full names, as callers give them.
 
+import ./standard
+
 // XML binds these two to the prefixes xml and xmlns, and no document may bind them to another.
 pub const xml_uri = "http://www.w3.org/XML/1998/namespace"
 pub const xmlns_uri = "http://www.w3.org/2000/xmlns/"
@@ -30,3 +32,23 @@ pub type Part =
   | text(Text)
   | name(Name)  // Read as XML Schema reads a QName, where no prefix means the default namespace.
   | path_name(Name)  // Read as XPath 1.0 reads a name, where no prefix means no namespace.
+
+// What the claims say that a caller may give.
+
+pub spec fn is_valid(name: Name) -> Bool {
+  standard.is_ncname(name.local) and is_valid_namespace(name.namespace)
+}
+
+pub spec fn is_valid_namespace(namespace: Namespace) -> Bool {
+  standard.is_usable_uri(namespace.uri)
+    and if namespace.prefix is some(prefix) { prefix == "" or standard.is_ncname(prefix) }
+}
+
+pub spec fn is_valid_value(value: [Part]) -> Bool {
+  every part in value {
+    match part {
+      :text(text) => not standard.has_forbidden(text)
+      :name(name) | :path_name(name) => is_valid(name)
+    }
+  }
+}

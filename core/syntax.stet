@@ -1,10 +1,12 @@
 // The characters and names that XML 1.0 (fifth edition) allows, and how text is escaped.
 
+import ./standard
+
 pub const whitespace = ascii_set(" \t\n\r")
 
 // Returns the first character that XML has no way to write, even as a reference.
 pub fn first_forbidden(text: Str) -> Char? {
-  claim (result is none) == text.char_list().all(is_allowed)
+  claim (result is not none) == standard.has_forbidden(text)
 
   for c in text.chars {
     if not is_allowed(c) { return c }
@@ -14,8 +16,7 @@ pub fn first_forbidden(text: Str) -> Char? {
 }
 
 pub fn is_allowed(c: Char) -> Bool {
-  // Production 2 of the standard.
-  claim result == (Int(c) is 0x9 | 0xA | 0xD | 0x20..=0xD7FF | 0xE000..=0xFFFD | 0x10000..=0x10FFFF)
+  claim result == standard.is_char(Int(c))
 
   if c < ' ' { c is '\t' | '\n' | '\r' } else { Int(c) is not 0xFFFE | 0xFFFF }
 }
@@ -24,6 +25,8 @@ pub fn is_whitespace(text: Str) -> Bool { text.skip(0, whitespace) == text.size 
 
 // Whether this is a name without a colon, as a prefix or a local name has to be.
 pub fn is_ncname(text: Str) -> Bool {
+  claim result == standard.is_ncname(text)
+
   var is_first = true
   for c in text.chars {
     if not can_start_name(c) and (is_first or not can_only_continue_name(c)) { return false }

@@ -18,6 +18,33 @@ test "a name has no colon, space or markup, and starts with a letter" {
   )
 }
 
+// Each gap between the standard's ranges above ASCII, by its first and last characters.
+const gaps: List<(Int, Int)> = [
+  (0x7B, 0xB6),
+  (0xB8, 0xBF),
+  (0xD7, 0xD7),
+  (0xF7, 0xF7),
+  (0x37E, 0x37E),
+  (0x2000, 0x200B),
+  (0x200E, 0x203E),
+  (0x2041, 0x206F),
+  (0x2190, 0x2BFF),
+  (0x2FF0, 0x3000),
+  (0xE000, 0xF8FF),
+  (0xFDD0, 0xFDEF),
+  (0xFFFE, 0xFFFF),
+  (0xF0000, 0x10FFFF),
+]
+
+fn continues_name(code: Int) -> Bool { Char.of(u32(code)) is some(c) and is_ncname("a{c}") }
+
+test "a name's characters stop at both ends of each gap" {
+  (first, last) = each(gaps)
+  expect not continues_name(first) and not continues_name(last)
+  expect continues_name(if first == 0xE000 { 0xD7FF } else { first - 1 })
+  expect last == 0x10FFFF or continues_name(last + 1)
+}
+
 test "only XML's four spaces are whitespace" {
   expect is_whitespace(" \t\r\n")
   expect not is_whitespace(each(" a", "\u{c}", "\u{a0}"))

@@ -1,0 +1,67 @@
+// What XML 1.0 (fifth edition) and Namespaces 1.0 say, in the terms that the claims use.
+//
+// Nothing here may call the code or use its constants, or one slip would change both.
+
+// Production 2.
+pub spec fn is_char(code: Int) -> Bool {
+  code is 0x9 | 0xA | 0xD | 0x20..=0xD7FF | 0xE000..=0xFFFD | 0x10000..=0x10FFFF
+}
+
+pub spec fn has_forbidden(text: [u8]) -> Bool {
+  any code in utf8_chars(text) { not is_char(code) }
+}
+
+// Production 3, or nothing at all.
+pub spec fn is_blank(text: [u8]) -> Bool {
+  every byte in text { byte is 0x20 | 0x9 | 0xD | 0xA }
+}
+
+// Production 4.
+pub spec fn is_name_start_char(code: Int) -> Bool {
+  code is 0x3A | 0x41..=0x5A | 0x5F | 0x61..=0x7A
+    or code is 0xC0..=0xD6 | 0xD8..=0xF6 | 0xF8..=0x2FF | 0x370..=0x37D | 0x37F..=0x1FFF
+    or code is 0x200C..=0x200D | 0x2070..=0x218F | 0x2C00..=0x2FEF | 0x3001..=0xD7FF
+    or code is 0xF900..=0xFDCF | 0xFDF0..=0xFFFD | 0x10000..=0xEFFFF
+}
+
+// Production 4a.
+pub spec fn is_name_char(code: Int) -> Bool {
+  is_name_start_char(code)
+    or code is 0x2D | 0x2E | 0x30..=0x39 | 0xB7 | 0x300..=0x36F | 0x203F..=0x2040
+}
+
+// Production 4 of Namespaces: a name without a colon.
+pub spec fn is_ncname(text: [u8]) -> Bool {
+  codes = utf8_chars(text)
+  codes.size > 0
+    and is_name_start_char(codes[0])
+    and every code in codes { is_name_char(code) and code != 0x3A }
+}
+
+// Whether an element or an attribute can be in this namespace (Namespaces, section 3).
+pub spec fn is_usable_uri(uri: [u8]) -> Bool {
+  not has_forbidden(uri) and uri != "http://www.w3.org/2000/xmlns/"
+}
+
+// A name can't end a tag or a value, begin a reference, or pass for a prefix and a local name.
+pub proof fn name_holds_no_markup(name: Str) {
+  require is_ncname(name)
+
+  claim name.size > 0 and not has_forbidden(name)
+  claim every byte in name.bytes {
+    byte > ' ' and byte is not '<' | '>' | '/' | '=' | '"' | '\'' | '&' | ':' | '?' | '!'
+  }
+
+  ascii_bytes_are_characters(name)
+}
+
+proof fn ascii_bytes_are_characters(text: Str) {
+  claim every byte in text.bytes { byte >= 128 or utf8_chars(text).has(Int(byte)) }
+
+  prove every at in 0..text.size {
+    if text[at] < 128 { utf8_chars(text).has(Int(text[at])) }
+  } by {
+    utf8_chars_cut(text, at)
+    prove utf8_chars(text.bytes[at..])[0] == Int(text[at])
+  }
+}
