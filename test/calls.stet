@@ -1,18 +1,26 @@
 // Compares the writer with a model that knows nothing of prefixes: it lists what the caller asked
-// for, and Expat has to read just that from the output.
+// for, and Expat has to read just that from the output. Fragments are spliced in at any point.
 
 import random { Rng }
-import xmlwriter { Name, Namespace, Writer }
+import xmlwriter { Fragment, Name, Namespace, Writer }
+import ./support/content { any_content }
 import ./support/expat
 
-// There are few of each, so that they often clash.
-const uris: List<Text> = [
-  "", "urn:a", "urn:b", "urn:\"c\" &\n", "http://www.w3.org/XML/1998/namespace",
+// There are few of each, so that they often clash, with one another and with those in fragments.
+const uris: List<Text> = ["", "A", "B", "urn:\"c\" &\n", "http://www.w3.org/XML/1998/namespace"]
+const prefixes: List<Text?> = [none, "", "p", "q", "ns1", "ns2", "xml", "xmlns"]
+
+const bad_namespaces: List<Namespace> = [
+  Namespace("urn:\u{0}", "p"),
+  Namespace("http://www.w3.org/2000/xmlns/", "p"),
+  Namespace("A", "1"),
 ]
 
-const prefixes: List<Text?> = [none, "", "p", "ns1", "ns2", "xml", "xmlns"]
 const locals: List<Text> = ["x", "é", "x", "é", "xmlns", "not:valid"]
 const texts: List<Text> = ["", " \r\n\t", "]]", ">", "<&amp;\"'", "\u{85}\u{10ffff}", "a\u{b}"]
+
+// A fragment, and what Expat reads in it when it's alone.
+data Sample { xml: Text, events: List<Text> }
 
 type Call =
   | start(Name)
@@ -22,18 +30,20 @@ type Call =
   | path_value(Name, Name)
   | declare(Namespace)
   | text(Text)
+  | splice(Sample)
   | end
 
 fn any_namespace(edit rng: Rng) -> Namespace {
+  if rng.below(30) == 0 { return bad_namespaces[rng.below(bad_namespaces.size)] }
   Namespace { uri: uris[rng.below(uris.size)], prefix: prefixes[rng.below(prefixes.size)] }
 }
 
 fn any_name(edit rng: Rng) -> Name { any_namespace(edit rng).name(locals[rng.below(locals.size)]) }
 
-fn any_call(edit rng: Rng) -> Call {
+fn any_call(edit rng: Rng, samples: [Sample]) -> Call {
   name = any_name(edit rng)
   text = texts[rng.below(texts.size)]
-  match rng.below(10) {
+  match rng.below(if samples.is_empty() { 10 } else { 12 }) {
     0 | 1 => :start(name)
     2 => :element(name, text)
     3 | 4 => :attribute(name, text)
@@ -41,7 +51,8 @@ fn any_call(edit rng: Rng) -> Call {
     6 => :path_value(name, any_name(edit rng))
     7 => :declare(name.namespace)
     8 => :text(text)
-    else => :end
+    9 => :end
+    else => :splice(samples[rng.below(samples.size)])
   }
 }
 
@@ -57,6 +68,7 @@ fn make(edit writer: Writer, call: Call) -> Bool {
         writer.mixed_attribute(name, [:text("path("), :path_name(value), :text(")")])
       :declare(namespace) => writer.declare(namespace)
       :text(text) => writer.text(text)
+      :splice(sample) => writer.splice(Fragment.parse(sample.xml))
       :end => writer.end()
     }
   } catch _ {
@@ -69,12 +81,15 @@ fn make(edit writer: Writer, call: Call) -> Bool {
 type Model {
   events: List<Text> = [],
   depth: Int = 0,
+  has_root: Bool = false,
   attributes: List<Text>? = none,  // This is none unless a start tag is open.
 }
 
 fn full(name: Name) -> Text { "\{{name.namespace.uri}}{name.local}" }
 
-fn is_valid(name: Name) -> Bool { name.local != "not:valid" }
+fn is_valid(name: Name) -> Bool {
+  name.local != "not:valid" and not bad_namespaces.has(name.namespace)
+}
 
 fn is_legal(text: Str) -> Bool { not text.contains("\u{b}") }
 
@@ -84,7 +99,8 @@ fn Model.make(edit self, call: Call) -> Bool {
 
   match call {
     :start(name) => {
-      if not is_valid(name) or (@depth == 0 and not @events.is_empty()) { return false }
+      if not is_valid(name) or (@depth == 0 and @has_root) { return false }
+      @has_root = true
       @events.push("start {full(name)}")
       @depth += 1
       @attributes = List<Text>()
@@ -114,16 +130,41 @@ fn Model.make(edit self, call: Call) -> Bool {
       return is_valid(value) and @make(:attribute(name, "name({full(value)})"))
     :path_value(name, value) =>
       return is_valid(value) and @make(:attribute(name, "path({full(value)})"))
-    :declare(_) => return @attributes is not none
+    :declare(namespace) => return @attributes is not none and not bad_namespaces.has(namespace)
+    :splice(sample) => {
+      var after = copy self
+      for event in sample.events {
+        if not after.splice_event(event) { return false }
+      }
+
+      self = Model { ..after, attributes: none }
+    }
   }
 
   true
 }
 
+// Returns whether a fragment may have this event here.
+fn Model.splice_event(edit self, event: Str) -> Bool {
+  if @depth == 0 and event.starts_with("text ") { return event is "text  " | "text \t" | "text \n" }
+  if event.starts_with("start ") {
+    if @depth == 0 and @has_root { return false }
+    @has_root = true
+    @depth += 1
+  }
+
+  if event == "end" { @depth -= 1 }
+  @events.push(event)
+  true
+}
+
 // Makes random calls, and returns the document with the events that it should have.
-fn write_document(seed: Int) -> (Text, List<Text>) {
+fn write_document(seed: Int, samples: [Sample]) -> (Text, List<Text>) {
   var rng = random.new(seed), calls = List<Call>()
-  for _ in 0..rng.below(60) { calls.push(any_call(edit rng)) }
+
+  // Without this, too many documents would be over with their first element or fragment.
+  if rng.below(2) == 0 { calls.push(:start(any_namespace(edit rng).name("x"))) }
+  for _ in 0..rng.below(60) { calls.push(any_call(edit rng, samples)) }
 
   // Whatever came before, these leave a root that has been ended.
   calls.push(:start(Name("x")))
@@ -143,12 +184,43 @@ fn write_document(seed: Int) -> (Text, List<Text>) {
   (xml, model.events)
 }
 
-fn main() {
-  written = List.filled_by(5000, seed => write_document(seed))
-  parsed = expat.parse_all(written.map(((xml, _)) => xml))
-  for seed, (xml, events) in written {
-    if parsed[seed] != events { panic("seed {seed}: {xml} doesn't read back as {events}") }
+// Returns the well-formed ones, but for those with a value whose prefix they never declare, which
+// has no meaning to keep.
+fn samples_of(fragments: [Text]) -> List<Sample> {
+  var samples = List<Sample>()
+  for at, parsed in expat.parse_all(fragments.map(xml => "<alone>{xml}</alone>")) {
+    events = parsed else continue
+    if events.any(event => event.contains(`{unbound}`)) { continue }
+    inner = events[1..events.size - 1].filter(event => not event.starts_with("redeclared"))
+    samples.push(Sample { xml: fragments[at], events: inner })
   }
 
-  Console.print("{written.size} documents read back as they were written")
+  samples
+}
+
+// Returns the documents, once each has read back as it was written.
+fn check_documents(first_seed: Int, samples: [Sample]) -> List<Text> {
+  written = List.filled_by(5000, at => write_document(first_seed + at, samples))
+  documents = written.map(((xml, _)) => xml)
+  parsed = expat.parse_all(documents)
+  for at, (xml, events) in written {
+    if parsed[at] != events {
+      panic("seed {first_seed + at}: {xml} doesn't read back as {events}")
+    }
+  }
+
+  documents
+}
+
+fn main() {
+  plain = check_documents(0, [])
+
+  // Other writers' documents use the prefixes that this one invents, for other namespaces.
+  var rng = random.new(1), fragments = plain[..500] + [""]
+  for _ in 0..3000 { fragments.push(any_content(edit rng)) }
+  samples = samples_of(fragments)
+  if samples.size < 1000 { panic("only {samples.size} fragments can be spliced") }
+  spliced = check_documents(plain.size, samples)
+
+  Console.print("{plain.size + spliced.size} documents read back as they were written")
 }

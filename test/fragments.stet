@@ -3,16 +3,8 @@
 
 import random { Rng }
 import xmlwriter { Fragment, Namespace, Writer }
+import ./support/content { any_content, pick, uris }
 import ./support/expat
-
-const names: List<Text> = ["a", "é", "b", "p:a", "q:a", "xml:a"]
-const declarations: List<Text> = ["xmlns", "xmlns:p", "xmlns:q"]
-const uris: List<Text> = ["A", "B", "&#65;", "A", "B", ""]
-const values: List<Text> = ["name(x)", "name(p:x)", "path(q:x)", "\r\n\t&#9;&#13;", "\">&lt;"]
-
-const leaves: List<Text> = [
-  "]]", ">", "\r", "\n", "&#xD;&amp;", "<![CDATA[<\r\n]]>", "<!--c-\r-d-->", "<?t d?>",
-]
 
 const damage: List<Text> = [
   "",
@@ -33,42 +25,8 @@ const damage: List<Text> = [
   "\u{c}",
 ]
 
-fn pick(edit rng: Rng, choices: [Text]) -> Text { choices[rng.below(choices.size)] }
-
-fn add_content(edit xml: Text, edit rng: Rng, depth: Size) {
-  decreases depth
-
-  for _ in 0..=rng.below(2) {
-    if depth == 0 or rng.below(3) == 0 {
-      xml.add(pick(edit rng, leaves))
-      continue
-    }
-
-    name = pick(edit rng, names)
-    xml.add("<{name}")
-    for _ in 0..rng.below(3) {
-      xml.add(" {pick(edit rng, names)}='{pick(edit rng, values)}'")
-    }
-
-    for declaration in declarations {
-      if rng.below(3) > 0 { xml.add("\n{declaration} = \"{pick(edit rng, uris)}\"") }
-    }
-
-    if rng.below(3) == 0 {
-      xml.add("/>")
-    } else {
-      xml.add(">")
-
-      // allow(deep-input): the depth starts at 3.
-      add_content(edit xml, edit rng, depth - 1)
-      xml.add("</{name}>")
-    }
-  }
-}
-
 fn any_fragment(edit rng: Rng) -> Text {
-  var xml = ""
-  add_content(edit xml, edit rng, 3)
+  xml = any_content(edit rng)
   if rng.below(2) == 0 { return xml }
   chars = xml.char_list()
   at = rng.below(chars.size)
