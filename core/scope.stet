@@ -3,7 +3,8 @@
 // A prefix that's in scope is never bound again, so a namespace has at most one, and a later choice
 // can't spoil an earlier one. Only the default namespace is ever replaced.
 
-import ./names { Namespace, xml_uri }
+import ./names { Namespace, is_valid_namespace, xml_uri }
+import ./standard { is_ncname, may_declare }
 
 // The prefix "" stands for the default namespace.
 pub data Binding { prefix: Text, uri: Text }
@@ -14,8 +15,8 @@ pub data Use { namespace: read Namespace, follows_default: Bool }
 
 pub type Scope {
   default_uri: Text = "",
-  uri_by_prefix: Map<Text, Text> = Map(),
-  prefix_by_uri: Map<Text, Text> = Map(),
+  uri_by_prefix: Map<Text, Text>,
+  prefix_by_uri: Map<Text, Text>,
   last_invented: Size = 0,  // The prefixes ns1, ns2 and so on are taken, up to this number.
 }
   // Prefixes and namespaces are paired one to one.
@@ -23,13 +24,20 @@ pub type Scope {
   claim every prefix, uri in @uri_by_prefix { @prefix_by_uri.get(uri) == prefix }
   claim not @uri_by_prefix.has("") and not @prefix_by_uri.has("")
 
+  // Every binding is one that XML allows, and xml is always bound.
+  claim every prefix, uri in @uri_by_prefix { may_declare(prefix, uri) }
+  claim @uri_by_prefix.get("xml") == "http://www.w3.org/XML/1998/namespace"
+
 // What `leave` needs to undo an `enter`.
 pub type Frame { pub readonly declared: List<Binding>, outer_default: Text?, last_invented: Size }
+  // A tag declares only what XML allows, and no prefix twice.
+  claim are_well_formed(@declared)
 
 pub fn Scope.new() -> Scope {
-  var scope = Scope {}
-  _ = scope.bind("xml", xml_uri)
-  scope
+  var uri_by_prefix = Map<Text, Text>(), prefix_by_uri = Map<Text, Text>()
+  uri_by_prefix["xml"] = xml_uri
+  prefix_by_uri[xml_uri] = "xml"
+  Scope { uri_by_prefix, prefix_by_uri }
 }
 
 // Returns the namespace that a parser would find for a prefix.
@@ -54,6 +62,8 @@ pub fn Scope.prefix_for(self, uri: Str, follows_default: Bool) -> Str? {
 
 // Declares what a start tag lacks. Where preferences clash, the earlier use wins.
 pub fn Scope.enter(edit self, used: [Use]) -> Frame {
+  proved require every use in used { is_valid_namespace(use.namespace) }
+
   // Every name can then be written, whatever was preferred.
   claim every use in used { not @lacks(use) }
 
@@ -74,6 +84,7 @@ pub fn Scope.enter(edit self, used: [Use]) -> Frame {
   for use in used {
     invariant every binding in declared { is_new(binding, old self, self) }
     invariant changes_only(declared, old self, self)
+    invariant are_well_formed(declared)
     invariant if relies_on_default(used, "") { @default_uri == "" }
 
     if @lacks(use) and use.namespace.prefix is some(prefix) and @is_free(prefix) {
@@ -84,6 +95,7 @@ pub fn Scope.enter(edit self, used: [Use]) -> Frame {
   for at, use in used {
     invariant every binding in declared { is_new(binding, old self, self) }
     invariant changes_only(declared, old self, self)
+    invariant are_well_formed(declared)
     invariant if relies_on_default(used, "") { @default_uri == "" }
     invariant every earlier in used[..at] { not @lacks(earlier) }
 
@@ -135,9 +147,12 @@ fn Scope.is_free(self, prefix: Str) -> Bool {
 }
 
 fn Scope.invent_prefix(edit self) -> Text {
+  claim is_ncname(result)
+
   for _ in 0..=@uri_by_prefix.size {
     @last_invented += 1
     prefix = "ns{@last_invented}"
+    proof invented_prefix_is_a_name(@last_invented)
     if @is_free(prefix) { return prefix }
   }
 
@@ -146,6 +161,7 @@ fn Scope.invent_prefix(edit self) -> Text {
 
 fn Scope.bind(edit self, prefix: Str, uri: Str) -> Binding {
   proved require @is_free(prefix) and uri != "" and not @prefix_by_uri.has(uri)
+  proved require may_declare(prefix, uri)
 
   @uri_by_prefix[prefix] = uri
   @prefix_by_uri[uri] = prefix
@@ -161,4 +177,25 @@ spec fn changes_only(declared: [Binding], before: Scope, after: Scope) -> Bool {
     after.resolve(prefix) == before.resolve(prefix)
       or any binding in declared { binding.prefix == prefix }
   }
+}
+
+spec fn are_well_formed(declared: [Binding]) -> Bool {
+  every at, binding in declared {
+    may_declare(binding.prefix, binding.uri)
+      and binding.prefix != "xml"
+      and every earlier in declared[..at] { earlier.prefix != binding.prefix }
+  }
+}
+
+proof fn invented_prefix_is_a_name(number: Size) {
+  claim is_ncname("ns" + signed_decimal(number))
+
+  number_reads_back(number, 0)
+  ascii_is_its_own_characters("ns" + signed_decimal(number))
+}
+
+proof fn ascii_is_its_own_characters(text: [u8]) {
+  require every byte in text { byte < 128 }
+
+  claim utf8_chars(text) == text.map(byte => Int(byte))
 }

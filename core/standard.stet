@@ -43,6 +43,13 @@ pub spec fn is_usable_uri(uri: [u8]) -> Bool {
   not has_forbidden(uri) and uri != "http://www.w3.org/2000/xmlns/"
 }
 
+// Whether a document may bind this prefix, or "" for the default, to this namespace (section 3).
+pub spec fn may_declare(prefix: [u8], uri: [u8]) -> Bool {
+  is_usable_uri(uri)
+    and (prefix == "xml") == (uri == "http://www.w3.org/XML/1998/namespace")
+    and (prefix == "" or (is_ncname(prefix) and prefix != "xmlns" and uri != ""))
+}
+
 // A name can't end a tag or a value, begin a reference, or pass for a prefix and a local name.
 pub proof fn name_holds_no_markup(name: Str) {
   require is_ncname(name)

@@ -1,7 +1,7 @@
 // A start tag that's still taking attributes. Its prefixes are only chosen once it's complete,
 // since a later name can change how an earlier one has to be spelled.
 
-import ./names { Name, Namespace, Part }
+import ./names { Name, Namespace, Part, is_valid, is_valid_namespace, is_valid_value }
 import ./refusal { Refusal, check_attribute_name, check_characters, check_name, check_namespace }
 import ./scope { Frame, Scope, Use }
 import ./syntax
@@ -14,6 +14,12 @@ pub type Tag {
   requested: List<Namespace> = [],
   attributes: Map<(Text, Text), Attribute> = Map(),
 }
+  // Nothing gets into a tag without being checked.
+  claim is_valid(@name)
+  claim every namespace in @requested { is_valid_namespace(namespace) }
+  claim every _, attribute in @attributes {
+    is_valid(attribute.name) and is_valid_value(attribute.value)
+  }
 
 // An element whose start tag has been written.
 pub data Element { spelling: Text, frame: Frame }
@@ -75,6 +81,8 @@ pub fn Tag.write(self, edit scope: Scope, edit out: Text) -> Element {
 
 // Names inside values come last, so the tag's own names get their preferred prefixes first.
 fn Tag.used(self) -> List<Use> {
+  claim every use in result { is_valid_namespace(use.namespace) }
+
   var used: List<Use> = [Use { namespace: @name.namespace, follows_default: true }]
   for namespace in @requested {
     // A caller who names a prefix may want it for attributes, which the default wouldn't serve.
