@@ -31,6 +31,15 @@ pub type Writer {
   scope: Scope = Scope(),
   has_root: Bool = false,
 }
+  // The writer's scope is always a parser's: just what the open elements have declared.
+  claim every prefix: Text { @scope.resolve(prefix) == declared_uri(@open, prefix) }
+  claim can_unwind(@open)
+
+  // An element's declarations stay as they are until it ends, so ending a child restores its scope.
+  claim every pub method {
+    every at in 0..min(@open.size, old @open.size) { identical(@open[at], (old @open)[at]) }
+  }
+
   // A refused call changes nothing.
   claim every pub method {
     if fails { identical(self, old self) }
@@ -149,7 +158,7 @@ pub fn Writer.splice(edit self, fragment: Fragment) fails Refusal {
 // Ends the innermost open element.
 pub fn Writer.end(edit self) fails Refusal {
   claim fails == ((old self).depth() == 0)
-  claim if succeeds { @depth() == (old self).depth() - 1 }
+  claim if succeeds { @depth() == (old self).depth() - 1 and @pending is none }
 
   if @pending.take() is some(pending) {
     element = pending.write(edit @scope, edit @output)
@@ -195,4 +204,23 @@ spec fn Writer.has_attribute(self, name: Name) -> Bool {
 spec fn Writer.can_take_attribute(self, name: Name) -> Bool {
   is_declaration = name.namespace.uri == "" and name.local == "xmlns"
   @pending is not none and not @has_attribute(name) and is_valid(name) and not is_declaration
+}
+
+// The namespace that a parser finds for a prefix, inside these elements.
+spec fn declared_uri(open: [Element], prefix: Str) -> Str? {
+  if open.last() is some(innermost) {
+    return innermost.frame.inside(prefix, declared_uri(open[..open.size - 1], prefix))
+  }
+
+  if prefix == "xml" { return "http://www.w3.org/XML/1998/namespace" }
+  if prefix == "" { "" } else { none }
+}
+
+// Whether leaving each of these elements in turn gives the scope that it was started in.
+spec fn can_unwind(open: [Element]) -> Bool {
+  innermost = open.last() else return true
+  outer = open[..open.size - 1]
+  can_unwind(outer) and every prefix: Text {
+    innermost.frame.outside(prefix, declared_uri(open, prefix)) == declared_uri(outer, prefix)
+  }
 }

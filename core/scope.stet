@@ -73,6 +73,12 @@ pub fn Scope.enter(edit self, used: [Use]) -> Frame {
   // Nothing changes without being declared.
   claim changes_only(result.declared, old self, self)
 
+  // The new scope is what a parser makes of the declarations, and leaving will undo them.
+  claim every prefix: Text {
+    @resolve(prefix) == result.inside(prefix, (old self).resolve(prefix))
+      and result.outside(prefix, @resolve(prefix)) == (old self).resolve(prefix)
+  }
+
   last_invented = @last_invented
   var declared = List<Binding>(), outer_default: Text? = none
   if @new_default(used) is some(uri) {
@@ -110,7 +116,17 @@ pub fn Scope.enter(edit self, used: [Use]) -> Frame {
 
 // Frames have to be left in the reverse of the order that they were entered in.
 pub fn Scope.leave(edit self, take frame: Frame) {
-  for binding in frame.declared {
+  claim every prefix: Text {
+    @resolve(prefix) == (old frame).outside(prefix, (old self).resolve(prefix))
+  }
+
+  for at, binding in frame.declared {
+    invariant @default_uri == old @default_uri
+    invariant every prefix: Text {
+      is_left = frame.declared[..at].any(each => each.prefix == prefix)
+      @uri_by_prefix.get(prefix) == if is_left { none } else { (old @uri_by_prefix).get(prefix) }
+    }
+
     if @uri_by_prefix.swap_remove(binding.prefix) is some(uri) { @prefix_by_uri.swap_remove(uri) }
   }
 
@@ -166,6 +182,21 @@ fn Scope.bind(edit self, prefix: Str, uri: Str) -> Binding {
   @uri_by_prefix[prefix] = uri
   @prefix_by_uri[uri] = prefix
   Binding { prefix, uri }
+}
+
+// What a prefix means inside an element, given what it means outside (Namespaces, section 6).
+pub spec fn Frame.inside(self, prefix: Str, outside: Str?) -> Str? {
+  if @declared.first_where(each => each.prefix == prefix) is some(binding) { return binding.uri }
+  outside
+}
+
+// What a prefix will mean once the element has been left.
+pub spec fn Frame.outside(self, prefix: Str, inside: Str?) -> Str? {
+  if prefix == "" {
+    if @outer_default is some(uri) { uri } else { inside }
+  } else {
+    if @declared.any(each => each.prefix == prefix) { none } else { inside }
+  }
 }
 
 spec fn is_new(binding: Binding, before: Scope, after: Scope) -> Bool {

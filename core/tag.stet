@@ -54,6 +54,11 @@ pub spec fn Tag.has_attribute(self, name: Name) -> Bool {
 
 // Enters the element's scope, and writes all of the tag but its closing > or />.
 pub fn Tag.write(self, edit scope: Scope, edit out: Text) -> Element {
+  claim every prefix: Text {
+    scope.resolve(prefix) == result.frame.inside(prefix, (old scope).resolve(prefix))
+      and result.frame.outside(prefix, scope.resolve(prefix)) == (old scope).resolve(prefix)
+  }
+
   frame = scope.enter(@used())
   var spelling = ""
   add_name(edit spelling, scope, @name, true)
