@@ -50,6 +50,33 @@ pub spec fn may_declare(prefix: [u8], uri: [u8]) -> Bool {
     and (prefix == "" or (is_ncname(prefix) and prefix != "xmlns" and uri != ""))
 }
 
+// What a parser makes of an element's text, or of a value between double quotes (sections 2.4,
+// 2.11, 3.3.3 and 4.1). This is none for markup, and for whatever a parser might change or refuse,
+// such as a bare carriage return or the > of ]]>.
+pub spec fn unescaped(written: [u8], is_value: Bool) -> [u8]? {
+  decreases written.size
+
+  first = written.first() else return []
+  if first is '<' | '>' | '\r' or (is_value and first is '"' | '\t' | '\n') { return none }
+  if first != '&' { return [first] + try unescaped(written[1..], is_value) }
+  (byte, size) = try reference_at_start(written)
+  [byte] + try unescaped(written[size..], is_value)
+}
+
+// The character that a reference stands for, and the reference's size. XML has more than these.
+spec fn reference_at_start(written: [u8]) -> (u8, Int)? {
+  claim if result is some((_, size)) { 0 < size <= written.size }
+
+  if appears_at(written, "&amp;", 0) { return ('&', 5) }
+  if appears_at(written, "&lt;", 0) { return ('<', 4) }
+  if appears_at(written, "&gt;", 0) { return ('>', 4) }
+  if appears_at(written, "&quot;", 0) { return ('"', 6) }
+  if appears_at(written, "&#9;", 0) { return (9, 4) }
+  if appears_at(written, "&#10;", 0) { return (10, 5) }
+  if appears_at(written, "&#13;", 0) { return (13, 5) }
+  none
+}
+
 // A name can't end a tag or a value, begin a reference, or pass for a prefix and a local name.
 pub proof fn name_holds_no_markup(name: Str) {
   require is_ncname(name)

@@ -56,10 +56,18 @@ const special_in_text = ascii_set("&<>\r")
 // A parser would turn a bare tab or line break in a value into a space.
 const special_in_value = ascii_set("&<>\"\t\n\r")
 
-pub fn add_text(edit out: Text, text: Str) { add_escaped(edit out, text, special_in_text) }
+pub fn add_text(edit out: Text, text: Str) {
+  claim out == old out + escaped(text, false)
+
+  add_escaped(edit out, text, false)
+}
 
 // Adds all or part of a value that's between double quotes.
-pub fn add_value(edit out: Text, value: Str) { add_escaped(edit out, value, special_in_value) }
+pub fn add_value(edit out: Text, value: Str) {
+  claim out == old out + escaped(value, true)
+
+  add_escaped(edit out, value, true)
+}
 
 pub fn add_attribute(edit out: Text, spelling: Str, value: Str) {
   out.add(" {spelling}=\"")
@@ -71,9 +79,16 @@ pub fn add_declaration(edit out: Text, prefix: Str, uri: Str) {
   add_attribute(edit out, if prefix == "" { "xmlns" } else { "xmlns:{prefix}" }, uri)
 }
 
-fn add_escaped(edit out: Text, text: Str, special: AsciiSet) {
+fn add_escaped(edit out: Text, text: Str, is_value: Bool) {
+  claim out == old out + escaped(text, is_value)
+
+  special = if is_value { special_in_value } else { special_in_text }
   var rest = text
   while rest.find_in(special) is some(at) {
+    invariant out + escaped(rest, is_value) == old out + escaped(text, is_value)
+
+    proof plain_run_is_kept(rest, at, is_value)
+
     out.add(rest[..at])
     match rest[at] {
       '&' => out.add("&amp;")
@@ -86,5 +101,50 @@ fn add_escaped(edit out: Text, text: Str, special: AsciiSet) {
     rest = rest[at + 1..]
   }
 
+  proof plain_run_is_kept(rest, rest.size, is_value)
   out.add(rest)
+}
+
+pub spec fn escaped(text: [u8], is_value: Bool) -> [u8] {
+  first = text.first() else return []
+  escaped_byte(first, is_value) + escaped(text[1..], is_value)
+}
+
+spec fn escaped_byte(byte: u8, is_value: Bool) -> [u8] {
+  match byte {
+    '&' => "&amp;"
+    '<' => "&lt;"
+    '>' => "&gt;"
+    '\r' => "&#13;"
+    '"' if is_value => "&quot;"
+    '\t' if is_value => "&#9;"
+    '\n' if is_value => "&#10;"
+    else => [byte]
+  }
+}
+
+// Escaped text reads back exactly, and has no effect on how the text after it is read.
+pub proof fn escaped_reads_back(text: [u8], after: [u8], is_value: Bool) {
+  require standard.unescaped(after, is_value) is not none
+
+  claim standard.unescaped(escaped(text, is_value) + after, is_value)
+    == text + (standard.unescaped(after, is_value) else [])
+
+  if text.first() is some(first) {
+    escaped_reads_back(text[1..], after, is_value)
+    escaped_byte_reads_back(first, escaped(text[1..], is_value) + after, is_value)
+  }
+}
+
+proof fn escaped_byte_reads_back(byte: u8, after: [u8], is_value: Bool) {
+  claim if standard.unescaped(after, is_value) is some(rest) {
+    standard.unescaped(escaped_byte(byte, is_value) + after, is_value) == [byte] + rest
+  }
+}
+
+proof fn plain_run_is_kept(text: [u8], size: Int, is_value: Bool) {
+  require 0 <= size <= text.size
+  require every at in 0..size { escaped_byte(text[at], is_value) == [text[at]] }
+
+  claim escaped(text, is_value) == text[..size] + escaped(text[size..], is_value)
 }
