@@ -70,12 +70,16 @@ pub fn add_value(edit out: Text, value: Str) {
 }
 
 pub fn add_attribute(edit out: Text, spelling: Str, value: Str) {
+  claim out == old out + " " + spelling + "=\"" + escaped(value, true) + "\""
+
   out.add(" {spelling}=\"")
   add_value(edit out, value)
   out.push('"')
 }
 
 pub fn add_declaration(edit out: Text, prefix: Str, uri: Str) {
+  claim out == old out + declaration(prefix, uri)
+
   add_attribute(edit out, if prefix == "" { "xmlns" } else { "xmlns:{prefix}" }, uri)
 }
 
@@ -103,6 +107,10 @@ fn add_escaped(edit out: Text, text: Str, is_value: Bool) {
 
   proof plain_run_is_kept(rest, rest.size, is_value)
   out.add(rest)
+}
+
+pub spec fn declaration(prefix: [u8], uri: [u8]) -> [u8] {
+  " xmlns" + (if prefix == "" { "" } else { ":" + prefix }) + "=\"" + escaped(uri, true) + "\""
 }
 
 pub spec fn escaped(text: [u8], is_value: Bool) -> [u8] {

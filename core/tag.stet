@@ -1,9 +1,11 @@
 // A start tag that's still taking attributes. Its prefixes are only chosen once it's complete,
 // since a later name can change how an earlier one has to be spelled.
 
+part tag_terms
+
 import ./names { Name, Namespace, Part, is_valid, is_valid_namespace, is_valid_value }
 import ./refusal { Refusal, check_attribute_name, check_characters, check_name, check_namespace }
-import ./scope { Frame, Scope, Use }
+import ./scope { Binding, Frame, Scope, Use }
 import ./syntax
 
 data Attribute { name: Name, value: List<Part> }
@@ -54,6 +56,8 @@ pub spec fn Tag.has_attribute(self, name: Name) -> Bool {
 
 // Enters the element's scope, and writes all of the tag but its closing > or />.
 pub fn Tag.write(self, edit scope: Scope, edit out: Text) -> Element {
+  claim out == old out + @markup(result.frame.declared, scope)
+  claim result.spelling == spelled(scope, @name, true)
   claim every prefix: Text {
     scope.resolve(prefix) == result.frame.inside(prefix, (old scope).resolve(prefix))
       and result.frame.outside(prefix, scope.resolve(prefix)) == (old scope).resolve(prefix)
@@ -63,22 +67,18 @@ pub fn Tag.write(self, edit scope: Scope, edit out: Text) -> Element {
   var spelling = ""
   add_name(edit spelling, scope, @name, true)
   out.add("<{spelling}")
-  for binding in frame.declared {
+  spec before_declarations = out
+  for at, binding in frame.declared {
+    invariant out == before_declarations + declarations(frame.declared[..at])
+
     syntax.add_declaration(edit out, binding.prefix, binding.uri)
   }
 
   for _, attribute in @attributes {
-    out.push(' ')
-    add_name(edit out, scope, attribute.name, false)
-    out.add("=\"")
-    for part in attribute.value {
-      match part {
-        :text(text) => syntax.add_value(edit out, text)
-        :name(name) | :path_name(name) => add_name(edit out, scope, name, part is :name(_))
-      }
-    }
+    invariant out + attributes_markup(scope, _rest.entry_list())
+      == old out + @markup(frame.declared, scope)
 
-    out.push('"')
+    add_attribute(edit out, scope, attribute)
   }
 
   Element { spelling, frame }
@@ -109,7 +109,25 @@ fn Tag.used(self) -> List<Use> {
   used
 }
 
+fn add_attribute(edit out: Text, scope: Scope, attribute: Attribute) {
+  claim out == old out + attribute_markup(scope, attribute)
+
+  out.push(' ')
+  add_name(edit out, scope, attribute.name, false)
+  out.add("=\"")
+  for part in attribute.value {
+    match part {
+      :text(text) => syntax.add_value(edit out, text)
+      :name(name) | :path_name(name) => add_name(edit out, scope, name, part is :name(_))
+    }
+  }
+
+  out.push('"')
+}
+
 fn add_name(edit out: Text, scope: Scope, name: Name, follows_default: Bool) {
+  claim out == old out + spelled(scope, name, follows_default)
+
   prefix = scope.prefix_for(name.namespace.uri, follows_default)
     else panic("a tag's namespaces are in scope once it's entered")
 
