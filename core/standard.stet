@@ -38,6 +38,12 @@ pub spec fn is_ncname(text: [u8]) -> Bool {
     and every code in codes { is_name_char(code) and code != 0x3A }
 }
 
+// Productions 7 to 11 of Namespaces.
+pub spec fn prefix_and_local(written: [u8]) -> ([u8]?, [u8]) {
+  colon = written.find(':') else return (none, written)
+  (written[..colon], written[colon + 1..])
+}
+
 // Whether an element or an attribute can be in this namespace (Namespaces, section 3).
 pub spec fn is_usable_uri(uri: [u8]) -> Bool {
   not has_forbidden(uri) and uri != "http://www.w3.org/2000/xmlns/"

@@ -150,7 +150,7 @@ proof fn escaped_byte_reads_back(byte: u8, after: [u8], is_value: Bool) {
   }
 }
 
-proof fn plain_run_is_kept(text: [u8], size: Int, is_value: Bool) {
+pub proof fn plain_run_is_kept(text: [u8], size: Int, is_value: Bool) {
   require 0 <= size <= text.size
   require every at in 0..size { escaped_byte(text[at], is_value) == [text[at]] }
 

@@ -6,6 +6,7 @@ part tag_terms
 import ./names { Name, Namespace, Part, is_valid, is_valid_namespace, is_valid_value }
 import ./refusal { Refusal, check_attribute_name, check_characters, check_name, check_namespace }
 import ./scope { Binding, Frame, Scope, Use }
+import ./standard
 import ./syntax
 
 data Attribute { name: Name, value: List<Part> }
@@ -19,8 +20,11 @@ pub type Tag {
   // Nothing gets into a tag without being checked.
   claim is_valid(@name)
   claim every namespace in @requested { is_valid_namespace(namespace) }
-  claim every _, attribute in @attributes {
-    is_valid(attribute.name) and is_valid_value(attribute.value)
+  claim every key, attribute in @attributes {
+    key == (attribute.name.namespace.uri, attribute.name.local)
+      and key != ("", "xmlns")
+      and is_valid(attribute.name)
+      and is_valid_value(attribute.value)
   }
 
 // An element whose start tag has been written.
@@ -58,12 +62,14 @@ pub spec fn Tag.has_attribute(self, name: Name) -> Bool {
 pub fn Tag.write(self, edit scope: Scope, edit out: Text) -> Element {
   claim out == old out + @markup(result.frame.declared, scope)
   claim result.spelling == spelled(scope, @name, true)
+  claim @reads_back(scope)
   claim every prefix: Text {
     scope.resolve(prefix) == result.frame.inside(prefix, (old scope).resolve(prefix))
       and result.frame.outside(prefix, scope.resolve(prefix)) == (old scope).resolve(prefix)
   }
 
   frame = scope.enter(@used())
+  proof tag_reads_back(self, scope)
   var spelling = ""
   add_name(edit spelling, scope, @name, true)
   out.add("<{spelling}")
@@ -87,6 +93,9 @@ pub fn Tag.write(self, edit scope: Scope, edit out: Text) -> Element {
 // Names inside values come last, so the tag's own names get their preferred prefixes first.
 fn Tag.used(self) -> List<Use> {
   claim every use in result { is_valid_namespace(use.namespace) }
+  claim is_used(result, @name, true)
+  claim every _, attribute in @attributes { is_used(result, attribute.name, false) }
+  claim every _, attribute in @attributes { is_value_used(result, attribute.value) }
 
   var used: List<Use> = [Use { namespace: @name.namespace, follows_default: true }]
   for namespace in @requested {

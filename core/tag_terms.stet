@@ -38,3 +38,127 @@ spec fn spelled(scope: Scope, name: Name, follows_default: Bool) -> [u8] {
   prefix = scope.prefix_for(name.namespace.uri, follows_default) else ""
   if prefix == "" { name.local } else { prefix + ":" + name.local }
 }
+
+// Whether a parser that's given the tag's markup, in this scope, finds what the caller asked for.
+pub spec fn Tag.reads_back(self, scope: Scope) -> Bool {
+  name_reads_back(scope, @name, true) and every key, attribute in @attributes {
+    attribute_reads_back(scope, attribute) and every other_key, other in @attributes {
+      other_key == key or spelled(scope, other.name, false) != spelled(scope, attribute.name, false)
+    }
+  }
+}
+
+spec fn attribute_reads_back(scope: Scope, attribute: Attribute) -> Bool {
+  spelling = spelled(scope, attribute.name, false)
+  name_reads_back(scope, attribute.name, false)
+    and spelling != "xmlns"
+    and standard.prefix_and_local(spelling).0 != "xmlns"
+    and standard.unescaped(value_markup(scope, attribute.value), true)
+      == value_text(scope, attribute.value)
+    and every part in attribute.value {
+      if part is :name(name) | :path_name(name) { name_reads_back(scope, name, part is :name(_)) }
+    }
+}
+
+// A parser cuts the name at its colon, and looks the prefix up.
+spec fn name_reads_back(scope: Scope, name: Name, follows_default: Bool) -> Bool {
+  (before_colon, local) = standard.prefix_and_local(spelled(scope, name, follows_default))
+  local == name.local and standard.is_ncname(local) and match before_colon {
+    none => name.namespace.uri == if follows_default { scope.resolve("") else "" } else { "" }
+    some(prefix) =>
+      standard.is_ncname(prefix) and is_utf8(prefix) and scope.resolve(prefix) == name.namespace.uri
+  }
+}
+
+// A value's parts, with nothing escaped and nothing between them.
+spec fn value_text(scope: Scope, value: [Part]) -> [u8] {
+  value.flat_map(part => if part is :text(text) { text.bytes } else { part_markup(scope, part) })
+}
+
+spec fn is_used(used: [Use], name: Name, follows_default: Bool) -> Bool {
+  any use in used {
+    use.namespace.uri == name.namespace.uri and use.follows_default == follows_default
+  }
+}
+
+spec fn is_value_used(used: [Use], value: [Part]) -> Bool {
+  every part in value {
+    if part is :name(name) | :path_name(name) { is_used(used, name, part is :name(_)) }
+  }
+}
+
+spec fn is_in_scope(scope: Scope, name: Name, follows_default: Bool) -> Bool {
+  scope.prefix_for(name.namespace.uri, follows_default) is not none
+}
+
+spec fn is_value_in_scope(scope: Scope, value: [Part]) -> Bool {
+  every part in value {
+    if part is :name(name) | :path_name(name) { is_in_scope(scope, name, part is :name(_)) }
+  }
+}
+
+proof fn tag_reads_back(tag: Tag, scope: Scope) {
+  require is_in_scope(scope, tag.name, true)
+  require every _, attribute in tag.attributes {
+    is_in_scope(scope, attribute.name, false) and is_value_in_scope(scope, attribute.value)
+  }
+
+  claim tag.reads_back(scope)
+
+  spelled_name_resolves(scope, tag.name, true)
+  prove every _, attribute in tag.attributes { attribute_reads_back(scope, attribute) } by {
+    spelled_name_resolves(scope, attribute.name, false)
+    value_reads_back(scope, attribute.value)
+    prove every part in attribute.value {
+      if part is :name(name) | :path_name(name) { name_reads_back(scope, name, part is :name(_)) }
+    } by {
+      if part is :name(name) | :path_name(name) {
+        spelled_name_resolves(scope, name, part is :name(_))
+      }
+    }
+  }
+}
+
+proof fn spelled_name_resolves(scope: Scope, name: Name, follows_default: Bool) {
+  require is_valid(name), is_in_scope(scope, name, follows_default)
+
+  claim name_reads_back(scope, name, follows_default)
+
+  standard.name_holds_no_markup(name.local)
+  if scope.prefix_for(name.namespace.uri, follows_default) is some(prefix) and prefix != "" {
+    standard.name_holds_no_markup(prefix)
+    prove spelled(scope, name, follows_default).find(':') == prefix.size
+  }
+}
+
+proof fn value_reads_back(scope: Scope, value: [Part]) {
+  require is_valid_value(value)
+
+  claim standard.unescaped(value_markup(scope, value), true) == value_text(scope, value)
+
+  if value.first() is some(part) {
+    value_reads_back(scope, value[1..])
+    after = value_markup(scope, value[1..])
+    match part {
+      :text(text) => syntax.escaped_reads_back(text, after, true)
+      :name(name) | :path_name(name) => {
+        name_needs_no_escape(scope, name, part is :name(_))
+        syntax.escaped_reads_back(spelled(scope, name, part is :name(_)), after, true)
+      }
+    }
+  }
+}
+
+proof fn name_needs_no_escape(scope: Scope, name: Name, follows_default: Bool) {
+  require is_valid(name)
+
+  spec spelling = spelled(scope, name, follows_default)
+  claim syntax.escaped(spelling, true) == spelling
+
+  standard.name_holds_no_markup(name.local)
+  if scope.prefix_for(name.namespace.uri, follows_default) is some(prefix) and prefix != "" {
+    standard.name_holds_no_markup(prefix)
+  }
+
+  syntax.plain_run_is_kept(spelling, spelling.size, true)
+}
