@@ -5,6 +5,8 @@
 
 pub module
 
+part core/writer_terms
+
 import ./core/fragment as fragments
 import ./core/names { is_valid, is_valid_namespace, is_valid_value }
 import ./core/refusal { check_characters }
@@ -40,6 +42,11 @@ pub type Writer {
     every at in 0..min(@open.size, old @open.size) { identical(@open[at], (old @open)[at]) }
   }
 
+  // An element is opened with the name and the declarations that its start tag was written with.
+  claim every pub method {
+    if @open.size > old @open.size { @has_opened(old self) }
+  }
+
   // A refused call changes nothing.
   claim every pub method {
     if fails { identical(self, old self) }
@@ -52,6 +59,8 @@ pub type Writer {
 
 // The output is UTF-8, which doesn't need an <?xml … ?> declaration, though some readers want one.
 pub fn Writer.new(xml_declaration: Bool = false) -> Writer {
+  claim result.depth() == 0 and not result.has_root
+
   Writer {
     output: if xml_declaration { "<?xml version=\"1.0\" encoding=\"UTF-8\"?>\n" } else { "" },
   }
@@ -64,6 +73,8 @@ pub fn Writer.depth(self) -> Int { @open.size + Int(@pending is not none) }
 pub fn Writer.start(edit self, take name: Name) fails Refusal {
   claim fails == ((old self).is_complete() or not is_valid(old name))
   claim if succeeds { @has_root and @depth() == (old self).depth() + 1 }
+  claim if succeeds { @output == (old self).output_before_content() }
+  claim if succeeds { @pending is some(tag) and tag.has_only(old name) }
 
   if @has_root and @depth() == 0 { fail :second_root }
   started = Tag(name)
@@ -76,6 +87,7 @@ pub fn Writer.start(edit self, take name: Name) fails Refusal {
 pub fn Writer.attribute(edit self, take name: Name, value: Str) fails Refusal {
   claim succeeds == ((old self).can_take_attribute(old name) and not has_forbidden(value))
   claim if succeeds { @has_attribute(old name) }
+  claim if succeeds { @adds_attribute(old self, old name, [:text(value)]) }
 
   @mixed_attribute(name, [:text(value)])
 }
@@ -84,6 +96,7 @@ pub fn Writer.attribute(edit self, take name: Name, value: Str) fails Refusal {
 pub fn Writer.name_attribute(edit self, take name: Name, take value: Name) fails Refusal {
   claim succeeds == ((old self).can_take_attribute(old name) and is_valid(old value))
   claim if succeeds { @has_attribute(old name) }
+  claim if succeeds { @adds_attribute(old self, old name, [:name(old value)]) }
 
   @mixed_attribute(name, [:name(value)])
 }
@@ -93,6 +106,7 @@ pub fn Writer.name_attribute(edit self, take name: Name, take value: Name) fails
 pub fn Writer.mixed_attribute(edit self, take name: Name, take value: List<Part>) fails Refusal {
   claim succeeds == ((old self).can_take_attribute(old name) and is_valid_value(old value))
   claim if succeeds { @has_attribute(old name) }
+  claim if succeeds { @adds_attribute(old self, old name, old value) }
   claim every other: Name {
     if (old self).has_attribute(other) { @has_attribute(other) }
   }
@@ -105,6 +119,12 @@ pub fn Writer.mixed_attribute(edit self, take name: Name, take value: List<Part>
 // each have to declare it. This only makes the output shorter, and is never needed.
 pub fn Writer.declare(edit self, take namespace: Namespace) fails Refusal {
   claim succeeds == (old @pending is not none and is_valid_namespace(old namespace))
+  claim identical(self, Writer { ..old self, pending: @pending })
+  claim if succeeds {
+    @pending is some(tag)
+      and old @pending is some(before)
+      and tag.adds_request(before, old namespace)
+  }
 
   edit pending = @pending else fail :no_start_tag
   pending.declare(namespace)
@@ -113,19 +133,41 @@ pub fn Writer.declare(edit self, take namespace: Namespace) fails Refusal {
 // Writes a whole element that holds only text.
 pub fn Writer.element(edit self, take name: Name, text: Str) fails Refusal {
   claim fails == ((old self).is_complete() or not is_valid(old name) or has_forbidden(text))
-  claim if succeeds { @has_root and @depth() == (old self).depth() }
+  claim if succeeds {
+    @has_root and @depth() == (old self).depth() and @pending is none
+  }
+
+  claim if succeeds {
+    markup = element_markup(Tag(old name), text, (old self).content_scope())
+    @output == (old self).output_before_content() + markup
+  }
 
   check_characters(text)  // Once the element has been started, it's too late to refuse.
   @start(name)
+  spec started = self
+  spec tag = Tag(old name)
+  prove identical(@pending, some(tag))
   @text(text)
+  prove @has_opened(started)
+  prove @output
+    == started.output + start_tag(tag, started.scope) + ">" + syntax.escaped(text, false)
   @end()
+  prove @output == started.output + element_markup(tag, text, started.scope)
+  prove identical(started.scope, (old self).content_scope())
 }
 
 // Writes text, escaped. Outside the root it can only be whitespace.
 pub fn Writer.text(edit self, text: Str) fails Refusal {
   claim succeeds == if (old self).depth() > 0 { not has_forbidden(text) } else { is_blank(text) }
   claim if has_forbidden(text) { fails }
-  claim @depth() == (old self).depth()
+  claim @has_root == old @has_root
+  claim if succeeds {
+    @output
+      == (old self).output_before_content()
+        + if @depth() > 0 { syntax.escaped(text, false) } else { text.bytes }
+  }
+
+  claim if succeeds { @depth() == (old self).depth() and @pending is none }
 
   check_characters(text)
   if @depth() > 0 {
@@ -143,7 +185,11 @@ pub fn Writer.splice(edit self, fragment: Fragment) fails Refusal {
 
   claim fails == ((old self).depth() == 0 and (has_second_root or fragment.has_outer_text))
   claim if succeeds { @has_root == (old @has_root or fragment.root_count > 0) }
-  claim @depth() == (old self).depth()
+  claim if succeeds {
+    @output == (old self).output_before_content() + fragments.markup_of(fragment, @scope)
+  }
+
+  claim if succeeds { @depth() == (old self).depth() and @pending is none }
 
   if @depth() == 0 {
     if fragment.root_count > 1 or (fragment.root_count == 1 and @has_root) { fail :second_root }
@@ -158,7 +204,15 @@ pub fn Writer.splice(edit self, fragment: Fragment) fails Refusal {
 // Ends the innermost open element.
 pub fn Writer.end(edit self) fails Refusal {
   claim fails == ((old self).depth() == 0)
+  claim @has_root == old @has_root
   claim if succeeds { @depth() == (old self).depth() - 1 and @pending is none }
+  claim if succeeds {
+    @output
+      == old @output + match old @pending {
+        some(tag) => start_tag(tag, old @scope) + "/>"
+        none => "</" + (old @open)[@open.size].spelling + ">"
+      }
+  }
 
   if @pending.take() is some(pending) {
     element = pending.write(edit @scope, edit @output)
@@ -182,6 +236,9 @@ pub fn Writer.drain(edit self) -> Text {
 // Drains the rest of the document, and fails unless its root has been ended.
 pub fn Writer.finish(edit self) -> Text fails Refusal {
   claim succeeds == (old self).is_complete()
+  claim if succeeds {
+    result == old @output and identical(self, Writer { ..old self, output: "" })
+  }
 
   if not @has_root or @depth() > 0 { fail :unfinished }
   @drain()
@@ -191,36 +248,4 @@ fn Writer.close_start_tag(edit self) {
   pending = @pending.take() else return
   @open.push(pending.write(edit @scope, edit @output))
   @output.push('>')
-}
-
-// The terms that the claims above are written in.
-
-spec fn Writer.is_complete(self) -> Bool { @has_root and @pending is none and @open.is_empty() }
-
-spec fn Writer.has_attribute(self, name: Name) -> Bool {
-  @pending is some(pending) and pending.has_attribute(name)
-}
-
-spec fn Writer.can_take_attribute(self, name: Name) -> Bool {
-  is_declaration = name.namespace.uri == "" and name.local == "xmlns"
-  @pending is not none and not @has_attribute(name) and is_valid(name) and not is_declaration
-}
-
-// The namespace that a parser finds for a prefix, inside these elements.
-spec fn declared_uri(open: [Element], prefix: Str) -> Str? {
-  if open.last() is some(innermost) {
-    return innermost.frame.inside(prefix, declared_uri(open[..open.size - 1], prefix))
-  }
-
-  if prefix == "xml" { return "http://www.w3.org/XML/1998/namespace" }
-  if prefix == "" { "" } else { none }
-}
-
-// Whether leaving each of these elements in turn gives the scope that it was started in.
-spec fn can_unwind(open: [Element]) -> Bool {
-  innermost = open.last() else return true
-  outer = open[..open.size - 1]
-  can_unwind(outer) and every prefix: Text {
-    innermost.frame.outside(prefix, declared_uri(open, prefix)) == declared_uri(outer, prefix)
-  }
 }

@@ -39,6 +39,8 @@ pub fn Fragment.parse(xml: Str) -> Fragment fails Refusal {
 }
 
 pub fn add_fragment(edit out: Text, fragment: Fragment, scope: Scope) {
+  claim out == old out + markup_of(fragment, scope)
+
   for Piece { markup, binding } in fragment.pieces {
     out.add(markup)
     if scope.resolve(binding.prefix) != binding.uri {
@@ -47,6 +49,16 @@ pub fn add_fragment(edit out: Text, fragment: Fragment, scope: Scope) {
   }
 
   out.add(fragment.tail)
+}
+
+// A piece's declaration is left out exactly when its binding is already in scope.
+pub spec fn markup_of(fragment: Fragment, scope: Scope) -> [u8] {
+  fragment.pieces.flat_map(piece => piece_markup(piece, scope)) + fragment.tail
+}
+
+spec fn piece_markup(piece: Piece, scope: Scope) -> [u8] {
+  Binding { prefix, uri } = piece.binding
+  piece.markup + if scope.resolve(prefix) == uri { "" } else { syntax.declaration(prefix, uri) }
 }
 
 data OpenElement { spelling: Text, declared: List<Text> }

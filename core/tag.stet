@@ -60,8 +60,9 @@ pub spec fn Tag.has_attribute(self, name: Name) -> Bool {
 
 // Enters the element's scope, and writes all of the tag but its closing > or />.
 pub fn Tag.write(self, edit scope: Scope, edit out: Text) -> Element {
+  claim identical(Entered { frame: result.frame, scope }, @entered(old scope))
   claim out == old out + @markup(result.frame.declared, scope)
-  claim result.spelling == spelled(scope, @name, true)
+  claim result.spelling == @spelling(scope)
   claim @reads_back(scope)
   claim every prefix: Text {
     scope.resolve(prefix) == result.frame.inside(prefix, (old scope).resolve(prefix))
@@ -88,6 +89,21 @@ pub fn Tag.write(self, edit scope: Scope, edit out: Text) -> Element {
   }
 
   Element { spelling, frame }
+}
+
+pub data Entered { frame: Frame, scope: Scope }
+
+// Returns what `write` would make of a scope. Only claims call this, since they can't call `write`.
+pub fn Tag.entered(self, outer: Scope) -> Entered {
+  claim @reads_back(result.scope)
+  claim every prefix: Text {
+    result.scope.resolve(prefix) == result.frame.inside(prefix, outer.resolve(prefix))
+  }
+
+  var scope = copy outer
+  frame = scope.enter(@used())
+  proof tag_reads_back(self, scope)
+  Entered { frame, scope }
 }
 
 // Names inside values come last, so the tag's own names get their preferred prefixes first.

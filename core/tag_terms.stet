@@ -2,10 +2,31 @@
 
 part of tag
 
+pub spec fn Tag.has_only(self, name: Name) -> Bool {
+  @name == name and @requested.is_empty() and @attributes.is_empty()
+}
+
+pub spec fn Tag.adds_attribute(self, before: Tag, name: Name, value: [Part]) -> Bool {
+  added = @attributes.entry_list().last() else return false
+  @name == before.name
+    and @requested == before.requested
+    and @attributes.entry_list() == before.attributes.entry_list() + [added]
+    and added.value.name == name
+    and added.value.value == value
+}
+
+pub spec fn Tag.adds_request(self, before: Tag, namespace: Namespace) -> Bool {
+  @name == before.name
+    and @requested == before.requested + [namespace]
+    and identical(@attributes, before.attributes)
+}
+
+pub spec fn Tag.spelling(self, scope: Scope) -> [u8] { spelled(scope, @name, true) }
+
 // The text of a start tag, but for its closing > or />, given the scope inside its element.
 pub spec fn Tag.markup(self, declared: [Binding], scope: Scope) -> [u8] {
   "<"
-    + spelled(scope, @name, true)
+    + @spelling(scope)
     + declarations(declared)
     + attributes_markup(scope, @attributes.entry_list())
 }
