@@ -6,6 +6,7 @@
 import ./names { xml_uri, xmlns_uri }
 import ./refusal { Refusal }
 import ./scope { Binding, Scope }
+import ./standard
 import ./syntax { add_attribute, add_declaration }
 import ./tokens { RawName, RawTag, Reader }
 
@@ -23,9 +24,14 @@ pub type Fragment {
 // and to declare the prefixes that it uses, since a document may not have given out those that its
 // caller preferred.
 pub fn Fragment.parse(xml: Str) -> Fragment fails Refusal {
+  claim terminates
+  claim if standard.has_forbidden(xml) { fails }
+
   var parser = Parser { reader: Reader(xml) }
   parser.bind("xml", xml_uri)
   while parser.reader.next() is some(token) {
+    decreases parser.reader.unread_size()
+
     match token {
       :start(tag) => parser.start(tag)
       :end(spelling) => parser.end(spelling)
@@ -169,6 +175,10 @@ fn declared_prefix(name: RawName) -> Str? {
 
 // Namespaces in XML 1.0, sections 3 and 5.
 fn may_bind(prefix: Str, uri: Str) -> Bool {
+  claim if (prefix == "" or standard.is_ncname(prefix)) and not standard.has_forbidden(uri) {
+    result == standard.may_declare(prefix, uri)
+  }
+
   prefix != "xmlns"
     and uri != xmlns_uri
     and (prefix == "xml") == (uri == xml_uri)

@@ -2,6 +2,7 @@
 // left to the caller.
 
 import ./refusal { Flaw, Refusal, check_characters }
+import ./standard
 import ./syntax { is_ncname, whitespace }
 
 // A name as it's written. The prefix is "" if it has none.
@@ -29,6 +30,8 @@ pub fn Reader.new(xml: Str) -> Reader fails Refusal {
 }
 
 pub fn Reader.next(edit self) -> Token? fails Refusal {
+  claim if succeeds and result is not none { @unread_size() < (old self).unread_size() }
+
   @token_start = @size - @rest.size
   if @rest.is_empty() { return none }
   if not @rest.starts_with("<") { return :text(@text()) }
@@ -40,6 +43,8 @@ pub fn Reader.next(edit self) -> Token? fails Refusal {
   if @rest.starts_with("<!DOCTYPE") { fail @malformed(:doctype) }
   if @eat("</") { :end(@end_tag()) } else { :start(@start_tag()) }
 }
+
+pub spec fn Reader.unread_size(self) -> Int { @rest.size }
 
 // Blames the token that was read last.
 pub fn Reader.malformed(self, flaw: Flaw) -> Refusal { :malformed_fragment(flaw, @token_start) }
@@ -83,6 +88,8 @@ fn Reader.end_tag(edit self) -> Str fails Refusal {
 fn Reader.attributes(edit self) -> List<RawAttribute> fails Refusal {
   var attributes = List<RawAttribute>()
   while @eat_whitespace() and @rest.get(0) is not some('/' | '>' | '?') {
+    decreases @rest.size
+
     name = @name()
     _ = @eat_whitespace()
     @consume("=", :bad_tag)
@@ -163,6 +170,9 @@ fn decoded(raw: Str) -> Text? {
 }
 
 fn referenced(reference: Str) -> Char? {
+  // A reference can't bring in a character that XML forbids.
+  claim if result is some(c) { standard.is_char(Int(c)) }
+
   match reference {
     "amp" => '&'
     "lt" => '<'
