@@ -150,6 +150,32 @@ test "a name in a value gets a prefix, and gives way to an attribute's" {
     == `<a xmlns:o="urn:orders" xmlns:ns1="urn:offers" type="ns1:Sale" o:id="1"/>`
 }
 
+test "a prefix goes to the element, then a declaration, then an attribute, then a value" {
+  // Those before `winner` have no preference, and the calls come in the opposite order.
+  winner = each(0..7)
+  wanting = List.filled_by(7, at => Namespace("u{at}", if at < winner { none } else { "p" }))
+  var writer = started(wanting[0].name("a"))
+  writer.mixed_attribute(Name("b"), [:name(wanting[5].name("c")), :name(wanting[6].name("c"))])
+  for namespace in wanting[3..5] { writer.attribute(namespace.name("d"), "") }
+  for namespace in wanting[1..3] { writer.declare(namespace) }
+  expect writer.end_all().contains(" xmlns:p=\"u{winner}\"")
+}
+
+test "the element's wish for the default namespace wins" {
+  var writer = started(page.name("a"))
+  writer.declare(Namespace("urn:other", ""))
+  expect writer.end_all() == `<a xmlns="urn:page" xmlns:ns1="urn:other"/>`
+}
+
+test "namespace names are compared exactly" {
+  var writer = started(Name("a"))
+  for uri in ["urn:a", "URN:a", "urn:%61", " urn:a"] {
+    writer.attribute(Namespace(uri).name("b"), "")
+  }
+
+  expect writer.end_all().ends_with(` ns1:b="" ns2:b="" ns3:b="" ns4:b=""/>`)
+}
+
 test "a value in no namespace moves its own element out of the default one" {
   var writer = started(page.name("a"))
   writer.start(page.name("b"))
@@ -197,6 +223,12 @@ test "a namespace that's declared early serves every child" {
   expect writer.end_all() == `<a xmlns:o="urn:orders"><o:b>1</o:b><o:b/></a>`
 }
 
+test "declaring the default namespace with no preference adds nothing" {
+  var writer = started(page.name("a"))
+  writer.declare(Namespace(page.uri))
+  expect writer.end_all() == `<a xmlns="urn:page"/>`
+}
+
 test "the default namespace can be given a prefix too" {
   var writer = started(page.name("a"))
   writer.declare(page)
@@ -237,6 +269,13 @@ test "a fragment may be the root, but not a second one" {
   expect writer.splice(Fragment.parse("<c/>")) fails :second_root
   expect writer.start(Name("c")) fails :second_root
   expect writer.finish() == "<!--a-->\n<b/>"
+}
+
+test "an empty fragment is content" {
+  var writer = started(Name("a"))
+  writer.splice(Fragment.parse(""))
+  expect writer.attribute(Name("b"), "") fails :no_start_tag
+  expect writer.end_all() == "<a></a>"
 }
 
 test "a fragment's edges don't combine with the text beside it" {

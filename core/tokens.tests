@@ -25,6 +25,22 @@ test summary {
   "\u{feff}<?xml version='1.0' ?><a>"           => "start ,a"
 }
 
+test "any of XML's spaces can be wherever one can" {
+  gap = each(" ", "\t", "\n", "\r", "\r\n\t ")
+  expect summary("<a{gap}b{gap}={gap}'c'{gap}></a{gap}>") == "start ,a|b=c|end a"
+  expect summary("<?xml{gap}version='1.1'{gap}encoding='UTF-16'{gap}?>\n") == "\n"
+  expect summary("<?a{gap}b?>") == "<?a{gap}b?>"
+}
+
+test "only the first byte order mark is dropped" {
+  expect summary("\u{feff}\u{feff}a") == "\u{feff}a"
+}
+
+test "no instruction can be called xml, in any case" {
+  target = each("xml", "XML", "xMl")
+  expect summary("<a><?{target} version='1.0'?>") fails :malformed_fragment(:bad_instruction, 3)
+}
+
 test "broken tags are refused, with their place" {
   broken = each(
     "<",
@@ -36,6 +52,8 @@ test "broken tags are refused, with their place" {
     "<a b=''c=''>",
     "<a:b:c>",
     "<:a>",
+    "<1:a>",
+    "<a:1>",
     "</a b>",
   )
   expect summary("<é>{broken}") fails :malformed_fragment(:bad_tag, 4)

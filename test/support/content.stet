@@ -6,10 +6,11 @@ import random { Rng }
 const names: List<Text> = ["a", "é", "b", "p:a", "q:a", "xml:a"]
 const declarations: List<Text> = ["xmlns", "xmlns:p", "xmlns:q"]
 pub const uris: List<Text> = ["A", "B", "&#65;", "A", "B", ""]
+const gaps: List<Text> = [" ", "\t", "\n", "\r", " \r\n"]
 const values: List<Text> = ["name(x)", "name(p:x)", "path(q:x)", "\r\n\t&#9;&#13;", "\">&lt;"]
 
 const leaves: List<Text> = [
-  "]]", ">", "\r", "\n", "&#xD;&amp;", "<![CDATA[<\r\n]]>", "<!--c-\r-d-->", "<?t d?>",
+  "]]", ">", "\r", "\n", "&#xD;&amp;", "<![CDATA[<\r\n]]>", "<!--c-\r-d-->", "<?t d?>", "<?t\td?>",
 ]
 
 pub fn any_content(edit rng: Rng) -> Text {
@@ -32,7 +33,7 @@ fn add_content(edit xml: Text, edit rng: Rng, depth: Size) {
     name = pick(edit rng, names)
     xml.add("<{name}")
     for _ in 0..rng.below(3) {
-      xml.add(" {pick(edit rng, names)}='{pick(edit rng, values)}'")
+      xml.add("{pick(edit rng, gaps)}{pick(edit rng, names)}='{pick(edit rng, values)}'")
     }
 
     for declaration in declarations {
@@ -46,7 +47,7 @@ fn add_content(edit xml: Text, edit rng: Rng, depth: Size) {
 
       // allow(deep-input): the depth starts at 3.
       add_content(edit xml, edit rng, depth - 1)
-      xml.add("</{name}>")
+      xml.add("</{name}{if rng.below(4) == 0 { pick(edit rng, gaps) } else { "" }}>")
     }
   }
 }
