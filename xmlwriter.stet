@@ -148,11 +148,9 @@ pub fn Writer.element(edit self, take name: Name, text: Str) fails Refusal {
   spec tag = Tag(old name)
   prove identical(@pending, some(tag))
   @text(text)
-  prove @has_opened(started)
   prove @output
     == started.output + start_tag(tag, started.scope) + ">" + syntax.escaped(text, false)
   @end()
-  prove @output == started.output + element_markup(tag, text, started.scope)
   prove identical(started.scope, (old self).content_scope())
 }
 

@@ -221,7 +221,6 @@ spec fn are_well_formed(declared: [Binding]) -> Bool {
 proof fn invented_prefix_is_a_name(number: Size) {
   claim is_ncname("ns" + signed_decimal(number))
 
-  number_reads_back(number, 0)
   ascii_is_its_own_characters("ns" + signed_decimal(number))
 }
 

@@ -97,11 +97,4 @@ pub proof fn name_holds_no_markup(name: Str) {
 
 proof fn ascii_bytes_are_characters(text: Str) {
   claim every byte in text.bytes { byte >= 128 or utf8_chars(text).has(Int(byte)) }
-
-  prove every at in 0..text.size {
-    if text[at] < 128 { utf8_chars(text).has(Int(text[at])) }
-  } by {
-    utf8_chars_cut(text, at)
-    prove utf8_chars(text.bytes[at..])[0] == Int(text[at])
-  }
 }

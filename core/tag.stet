@@ -70,7 +70,7 @@ pub fn Tag.write(self, edit scope: Scope, edit out: Text) -> Element {
   }
 
   frame = scope.enter(@used())
-  proof tag_reads_back(self, scope)
+  proof tag_reads_back(self, scope)  // Each of the tag's namespaces is now in scope.
   var spelling = ""
   add_name(edit spelling, scope, @name, true)
   out.add("<{spelling}")

@@ -126,17 +126,11 @@ proof fn tag_reads_back(tag: Tag, scope: Scope) {
 
   claim tag.reads_back(scope)
 
+  // The element's name, and then each attribute. Names that resolve differently can't look alike.
   spelled_name_resolves(scope, tag.name, true)
   prove every _, attribute in tag.attributes { attribute_reads_back(scope, attribute) } by {
     spelled_name_resolves(scope, attribute.name, false)
     value_reads_back(scope, attribute.value)
-    prove every part in attribute.value {
-      if part is :name(name) | :path_name(name) { name_reads_back(scope, name, part is :name(_)) }
-    } by {
-      if part is :name(name) | :path_name(name) {
-        spelled_name_resolves(scope, name, part is :name(_))
-      }
-    }
   }
 }
 
@@ -148,7 +142,6 @@ proof fn spelled_name_resolves(scope: Scope, name: Name, follows_default: Bool) 
   standard.name_holds_no_markup(name.local)
   if scope.prefix_for(name.namespace.uri, follows_default) is some(prefix) and prefix != "" {
     standard.name_holds_no_markup(prefix)
-    prove spelled(scope, name, follows_default).find(':') == prefix.size
   }
 }
 
