@@ -3,6 +3,7 @@
 ## Open questions
 - **What is a fragment "built elsewhere"?** It's taken to be XML text, from another Writer or from any other program.
 - **Is a "binding" a namespace, or a prefix with its namespace?** It's taken to be the pair. The writer's own calls go further, and reuse a namespace under whatever prefix it has. A fragment keeps its own prefixes, even for a namespace that's in scope under another, since its values may use them in ways that the writer can't see.
+- **Does a fragment's meaning include what it inherits?** It's taken to be its names, text and values. So the document's xml:lang, xml:space and xml:base apply inside it, as does a prefix that only its values use and that it never declares.
 
 ## Rules that must always hold
 1. Every element, every attribute and every name inside a value reads back in the namespace that I gave, whatever prefixes I preferred.
@@ -14,7 +15,7 @@
 
 ## Other rules
 - The output is XML 1.0 (fifth edition) with Namespaces 1.0.
-- Where preferences clash on one tag, the element's wins, then those given to `declare`, then the attributes', and then those of names inside values.
+- Where preferences clash on one tag, the element's wins, then those given to `declare`, then the attributes', and then those of names inside values. Among those of one kind, the earliest wins.
 - The writer's own calls never rebind a prefix that's in scope. They replace the default namespace only if no name on the tag relies on it, or to clear it for a name in no namespace.
 - Preferring xml or xmlns for another namespace counts as a clash. A preferred prefix that isn't a valid name is refused, even if it wouldn't have been used.
 - Namespace names are compared exactly, and aren't checked to be URIs.
