@@ -1,3 +1,5 @@
+import random
+
 // Enters an element in one namespace that has attributes in the others.
 fn Scope.enter_tag(edit self, element: Namespace, attributes: [Namespace] = []) -> Frame {
   var used: List<Use> = [Use { namespace: element, follows_default: true }]
@@ -55,5 +57,33 @@ test "leaving an element puts the scope back as it was" (tags: List<(Pick, List<
   while entered.pop() is some((before, frame)) {
     scope.leave(frame)
     expect scope == before
+  }
+}
+
+// The last few only look like the prefixes that are invented.
+const numbered: List<Text> = [
+  "ns1", "ns2", "ns3", "ns4", "ns5", "ns6", "ns7", "ns9223372036854775807",
+  "ns18446744073709551617", "ns0", "ns01", "ns", "ns1a", "NS1",
+]
+
+test "an invented prefix is the first of ns1, ns2 and so on that's free" (seed: Int) {
+  var rng = random.new(seed), scope = Scope(), entered = List<(Scope, Frame)>()
+  for step in 0..100 {
+    if rng.below(2) == 0 and entered.pop() is some((before, frame)) {
+      scope.leave(frame)
+      expect scope == before
+      continue
+    }
+
+    wanted = List.filled_by(rng.below(4), at => {
+      Namespace("{step}.{at}", numbered[rng.below(numbered.size)])
+    })
+
+    outer = copy scope
+    entered.push((outer, scope.enter_tag(Namespace("{step}"), wanted)))
+
+    var number = 1
+    while scope.resolve("ns{number}") is some(uri) and uri != "{step}" { number += 1 }
+    expect scope.prefix_for("{step}", true) == "ns{number}"
   }
 }
