@@ -47,7 +47,7 @@ A call fails with a `Refusal` for a forbidden character, an invalid or reserved 
 
 ## Prefixes
 - A namespace that's in scope is reused, whatever you prefer. An attribute can't use the default namespace, so that may get a prefix too.
-- Otherwise it gets your prefix if that's free, or else ns1, ns2 and so on. So pass a name inside a value as a Name, and never spell out its prefix in text.
+- Otherwise it gets your prefix if that's free, or else the first free one of ns1, ns2 and so on. So pass a name inside a value as a Name, and never spell out its prefix in text.
 - A name in no namespace gets `xmlns=""` where it needs it, even inside a value.
 
 ## Fragments
@@ -66,11 +66,11 @@ These hold for calls that return. The claims take what XML allows from core/stan
 Where the proofs stop:
 - They cover one name, value or tag at a time. No proof parses a whole document.
 - Names, Declarations and Text are about the writer's own calls, and not about what's inside a fragment. `splice` is proved to write what `Fragment.parse` prepared, and to leave out an optional declaration exactly when it's in scope. It trusts `parse` to have picked those declarations, counted the roots and noticed any text beside them.
-- They don't rule out a panic. Four guards and three explicit panics are checked at run time, on counters and on lookups that only a bug here could make fail.
+- They don't rule out a panic. A few guards and three explicit panics are checked at run time, on counters and on lookups that only a bug here could make fail.
 
 ## What's only tested
 - That a whole document is well-formed, including its `<?xml … ?>` declaration.
 - The rest of reading and rewriting a fragment: which ones are well-formed, that they keep their meaning, and that they repeat no binding.
 - Which prefix is chosen, that `declare` brings its namespace into scope, and which `Refusal` a call fails with.
 
-The scripts in test/ have Expat, by way of Python 3, read back 10,000 random documents, half of them written with fragments among the calls, and judge 40,000 random fragments. They also write documents that are 200,000 elements long, 200,000 deep and 200,000 attributes wide.
+The scripts in test/ have Expat, by way of Python 3, read back 10,000 random documents, half of them written with fragments among the calls, and judge 40,000 random fragments. They also write documents that are 200,000 elements long, 200,000 deep and 200,000 attributes wide, and check that 20,000 bindings in scope don't make an element slow to write.

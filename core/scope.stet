@@ -4,6 +4,7 @@
 // can't spoil an earlier one. Only the default namespace is ever replaced.
 
 import ./names { Namespace, is_valid_namespace, xml_uri }
+import ./numbering { Numbering }
 import ./standard { is_ncname, may_declare }
 
 // The prefix "" stands for the default namespace.
@@ -17,7 +18,7 @@ pub type Scope {
   default_uri: Text = "",
   uri_by_prefix: Map<Text, Text>,
   prefix_by_uri: Map<Text, Text>,
-  last_invented: Size = 0,  // The prefixes ns1, ns2 and so on are taken, up to this number.
+  numbering: Numbering = Numbering(),
 }
   // Prefixes and namespaces are paired one to one.
   claim every uri, prefix in @prefix_by_uri { @uri_by_prefix.get(prefix) == uri }
@@ -29,7 +30,7 @@ pub type Scope {
   claim @uri_by_prefix.get("xml") == "http://www.w3.org/XML/1998/namespace"
 
 // What `leave` needs to undo an `enter`.
-pub type Frame { pub readonly declared: List<Binding>, outer_default: Text?, last_invented: Size }
+pub type Frame { pub readonly declared: List<Binding>, outer_default: Text?, numbered_count: Size }
   // A tag declares only what XML allows, and no prefix twice.
   claim are_well_formed(@declared)
 
@@ -79,7 +80,7 @@ pub fn Scope.enter(edit self, used: [Use]) -> Frame {
       and result.outside(prefix, @resolve(prefix)) == (old self).resolve(prefix)
   }
 
-  last_invented = @last_invented
+  numbered_count = @numbering.taken_count()
   var declared = List<Binding>(), outer_default: Text? = none
   if @new_default(used) is some(uri) {
     declared.push(Binding { prefix: "", uri })
@@ -111,7 +112,7 @@ pub fn Scope.enter(edit self, used: [Use]) -> Frame {
     }
   }
 
-  Frame { declared, outer_default, last_invented }
+  Frame { declared, outer_default, numbered_count }
 }
 
 // Frames have to be left in the reverse of the order that they were entered in.
@@ -131,7 +132,7 @@ pub fn Scope.leave(edit self, take frame: Frame) {
   }
 
   if frame.outer_default is some(uri) { @default_uri = uri }
-  @last_invented = frame.last_invented
+  @numbering.truncate(frame.numbered_count)
 }
 
 // Returns the default namespace that a tag should switch to, if it should.
@@ -162,17 +163,14 @@ fn Scope.is_free(self, prefix: Str) -> Bool {
   prefix != "" and prefix != "xmlns" and not @uri_by_prefix.has(prefix)
 }
 
-fn Scope.invent_prefix(edit self) -> Text {
+fn Scope.invent_prefix(self) -> Text {
   claim is_ncname(result)
 
-  for _ in 0..=@uri_by_prefix.size {
-    @last_invented += 1
-    prefix = "ns{@last_invented}"
-    proof invented_prefix_is_a_name(@last_invented)
-    if @is_free(prefix) { return prefix }
-  }
-
-  panic("more prefixes were tried than are in scope")
+  number = @numbering.first_free()
+  proof invented_prefix_is_a_name(number)
+  prefix = "ns{number}"
+  if not @is_free(prefix) { panic("the numbering is told of each prefix that's bound") }
+  prefix
 }
 
 fn Scope.bind(edit self, prefix: Str, uri: Str) -> Binding {
@@ -181,6 +179,7 @@ fn Scope.bind(edit self, prefix: Str, uri: Str) -> Binding {
 
   @uri_by_prefix[prefix] = uri
   @prefix_by_uri[uri] = prefix
+  @numbering.add(prefix)
   Binding { prefix, uri }
 }
 

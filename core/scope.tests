@@ -60,10 +60,11 @@ test "leaving an element puts the scope back as it was" (tags: List<(Pick, List<
   }
 }
 
-// The last few only look like the prefixes that are invented.
+// The long numbers are at the limits of a Size, an Int and a u64, and the prefixes after them only
+// look like those that are invented.
 const numbered: List<Text> = [
-  "ns1", "ns2", "ns3", "ns4", "ns5", "ns6", "ns7", "ns9223372036854775807",
-  "ns18446744073709551617", "ns0", "ns01", "ns", "ns1a", "NS1",
+  "ns1", "ns2", "ns3", "ns4", "ns5", "ns6", "ns7", "ns72057594037927935", "ns72057594037927936",
+  "ns9223372036854775807", "ns18446744073709551617", "ns0", "ns01", "ns", "ns1a", "NS1",
 ]
 
 test "an invented prefix is the first of ns1, ns2 and so on that's free" (seed: Int) {
