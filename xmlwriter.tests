@@ -285,3 +285,14 @@ test "a fragment's edges don't combine with the text beside it" {
   writer.text("\n")
   expect writer.end_all() == "<a>]]&gt;\n\n</a>"
 }
+
+test "the line break after another writer's XML declaration doesn't become text" {
+  var other = Writer(xml_declaration: true)
+  other.element(Name("b"), "break")
+
+  var writer = started(Name("a"))
+  writer.text("un")
+  writer.splice(Fragment.parse(other.finish()))
+  writer.text("able")
+  expect writer.end_all() == "<a>un<b>break</b>able</a>"
+}
