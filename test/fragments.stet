@@ -1,5 +1,6 @@
-// Gives random fragments, some of them damaged, to both this package and Expat. They have to agree
-// on which are well-formed, and those have to read the same in a document as they do alone.
+// Gives random fragments, some damaged and some whole documents, to both this package and Expat.
+// They have to agree on which are well-formed, and those have to read the same in a document as
+// they do alone.
 
 import random { Rng }
 import xmlwriter { Fragment, Namespace, Writer }
@@ -34,6 +35,21 @@ fn any_fragment(edit rng: Rng) -> Text {
   Text.from_chars(chars[..at]) + pick(edit rng, damage) + Text.from_chars(chars[at + removed..])
 }
 
+const xml_declarations: List<Text> = [
+  `<?xml version="1.0"?>`,
+  "\u{feff}<?xml version='1.0' encoding='UTF-8' standalone='yes' ?>",
+]
+
+const beside_root: List<Text> = [" ", "\t", "\n", "\r\n", "<!-- c -->", "<?t d ?>"]
+
+fn any_document(edit rng: Rng) -> Text {
+  var xml = pick(edit rng, xml_declarations)
+  for _ in 0..rng.below(4) { xml.add(pick(edit rng, beside_root)) }
+  xml.add("<root>{any_content(edit rng)}</root>")
+  for _ in 0..rng.below(4) { xml.add(pick(edit rng, beside_root)) }
+  xml
+}
+
 // Returns a document whose root has random bindings and holds the fragment.
 fn hosted(edit rng: Rng, fragment: Fragment) -> Text {
   var writer = Writer()
@@ -44,11 +60,12 @@ fn hosted(edit rng: Rng, fragment: Fragment) -> Text {
   writer.finish()
 }
 
-// Compares what's inside two roots.
+fn inside_root(events: [Text]) -> List<Text> { copy events[1..events.size - 1] }
+
 fn reads_the_same(alone: [Text], spliced: [Text]) -> Bool {
   expected = alone.filter(event => not event.starts_with("redeclared"))
   if expected.size != spliced.size { return false }
-  for at in 1..expected.size {
+  for at in 0..expected.size {
     // A value whose prefix the fragment never declared has no meaning to keep.
     if spliced[at] != expected[at] and not expected[at].contains(`{unbound}`) { return false }
   }
@@ -56,12 +73,10 @@ fn reads_the_same(alone: [Text], spliced: [Text]) -> Bool {
   true
 }
 
-fn main() {
-  var rng = random.new(1), fragments = List<Text>()
-  for _ in 0..40_000 { fragments.push(any_fragment(edit rng)) }
-
+// `alone` has what Expat reads in each fragment before it's spliced.
+fn compare(edit rng: Rng, fragments: [Text], alone: [List<Text>?]) {
   var documents = List<Text>(), expected = List<List<Text>>()
-  for at, events in expat.parse_all(fragments.map(xml => "<alone>{xml}</alone>")) {
+  for at, events in alone {
     fragment = Fragment.parse(fragments[at]) catch e {
       if events is not none { panic("{fragments[at]} is well-formed, but: {e}") }
       continue
@@ -72,11 +87,21 @@ fn main() {
   }
 
   for at, events in expat.parse_all(documents) {
-    spliced = events else panic("{documents[at]} is malformed")
+    spliced = inside_root(events else panic("{documents[at]} is malformed"))
     if not reads_the_same(expected[at], spliced) { panic("{documents[at]} isn't {expected[at]}") }
   }
 
   Console.print(
     "{documents.size} of {fragments.size} fragments were well-formed, and read the same"
   )
+}
+
+fn main() {
+  var rng = random.new(1)
+  fragments = List.filled_by(40_000, _ => any_fragment(edit rng))
+  wrapped = expat.parse_all(fragments.map(xml => "<alone>{xml}</alone>"))
+  compare(edit rng, fragments, wrapped.map(parsed => parsed.map(events => inside_root(events))))
+
+  documents = List.filled_by(5000, _ => any_document(edit rng))
+  compare(edit rng, documents, expat.parse_all(documents))
 }
