@@ -20,4 +20,6 @@
 - Preferring xml or xmlns for another namespace counts as a clash. A preferred prefix that isn't a valid name is refused, even if it wouldn't have been used.
 - Namespace names are compared exactly, and aren't checked to be URIs.
 - Empty text or an empty fragment counts as content, so no attribute may follow it, and the element is written as `<a></a>`.
-- A fragment's byte order mark and XML declaration are dropped, whatever version or encoding that names. Its whitespace is kept.
+- A fragment's byte order mark and XML declaration are dropped, whatever version or encoding that names.
+- A fragment's whitespace is kept, but for that around the root of a whole document that has an XML declaration.
+- A fragment's references and CDATA sections are text even if they're blank, so they can't be spliced outside the root.

@@ -51,7 +51,7 @@ A call fails with a `Refusal` for a forbidden character, an invalid or reserved 
 - A name in no namespace gets `xmlns=""` where it needs it, even inside a value.
 
 ## Fragments
-A fragment is any well-formed mix of elements, text, comments and processing instructions, or a whole document without a DOCTYPE, such as another Writer's. It has to declare its own prefixes, and it keeps them, so the names in its values keep their meaning. Declarations that are already in scope are left out, and your default namespace doesn't leak in. Its exact bytes aren't kept: CDATA becomes escaped text, for instance.
+A fragment is any well-formed mix of elements, text, comments and processing instructions, or a whole document without a DOCTYPE, such as another Writer's. It has to declare its own prefixes, and it keeps them, so the names in its values keep their meaning. Declarations that are already in scope are left out, and your default namespace doesn't leak in. Its exact bytes aren't kept: CDATA becomes escaped text, for instance. A document that begins with `<?xml … ?>` loses that, and the whitespace around its root. Any other whitespace is kept as text.
 
 ## What's proved
 These hold for calls that return. The claims take what XML allows from core/standard.stet, which restates the standards and shares nothing with the code.
@@ -73,4 +73,4 @@ Where the proofs stop:
 - The rest of reading and rewriting a fragment: which ones are well-formed, that they keep their meaning, and that they repeat no binding.
 - Which prefix is chosen, that `declare` brings its namespace into scope, and which `Refusal` a call fails with.
 
-The scripts in test/ have Expat, by way of Python 3, read back 10,000 random documents, half of them written with fragments among the calls, and judge 40,000 random fragments. They also write documents that are 200,000 elements long, 200,000 deep and 200,000 attributes wide, and check that 20,000 bindings in scope don't make an element slow to write.
+The scripts in test/ have Expat, by way of Python 3, read back 10,000 random documents, half of them written with fragments among the calls, and judge 45,000 random fragments, 5,000 of them whole documents. They also write documents that are 200,000 elements long, 200,000 deep and 200,000 attributes wide, and check that 20,000 bindings in scope don't make an element slow to write.

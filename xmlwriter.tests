@@ -263,7 +263,9 @@ test "another writer's document can be spliced in, more than once" {
 test "a fragment may be the root, but not a second one" {
   var writer = Writer()
   expect writer.splice(Fragment.parse("<a/><b/>")) fails :second_root
-  expect writer.splice(Fragment.parse(each("<a/>b", "&#13;"))) fails :text_outside_root
+  expect writer.splice(
+    Fragment.parse(each("<a/>b", "&#13;", "<a/>&#32;", "<![CDATA[ ]]>"))
+  ) fails :text_outside_root
   writer.splice(Fragment.parse("<!--a-->\n"))
   writer.splice(Fragment.parse("<b/>"))
   expect writer.splice(Fragment.parse("<c/>")) fails :second_root

@@ -23,11 +23,25 @@ pub type Fragment {
 // Reads any mix of elements, text, comments and processing instructions. It has to be well-formed,
 // and to declare the prefixes that it uses, since a document may not have given out those that its
 // caller preferred.
+//
+// A whole document that begins with an XML declaration loses the whitespace around its root, which
+// is only layout there, and would become text inside an element.
 pub fn Fragment.parse(xml: Str) -> Fragment fails Refusal {
   claim terminates
   claim if standard.has_forbidden(xml) { fails }
 
-  var parser = Parser { reader: Reader(xml) }
+  reader = Reader(xml)
+  if reader.has_xml_declaration {
+    // Other content can have a declaration too, and is read again, since its whitespace is text.
+    document = read_fragment(reader, keeps_outer_space: false)
+    if document.root_count == 1 and not document.has_outer_text { return document }
+  }
+
+  read_fragment(reader, keeps_outer_space: true)
+}
+
+fn read_fragment(reader: Reader, keeps_outer_space: Bool) -> Fragment fails Refusal {
+  var parser = Parser { reader }
   parser.bind("xml", xml_uri)
   while parser.reader.next() is some(token) {
     decreases parser.reader.unread_size()
@@ -36,6 +50,9 @@ pub fn Fragment.parse(xml: Str) -> Fragment fails Refusal {
       :start(tag) => parser.start(tag)
       :end(spelling) => parser.end(spelling)
       :text(text) => parser.text(text)
+      :space(space) => if keeps_outer_space or not parser.open.is_empty() {
+        parser.fragment.tail.add(space)
+      }
       :comment_or_instruction(markup) => parser.fragment.tail.add(markup)
     }
   }
@@ -119,11 +136,7 @@ fn Parser.end(edit self, spelling: Str) fails Refusal {
 }
 
 fn Parser.text(edit self, text: Str) {
-  // A carriage return is written as a reference, which XML doesn't allow outside a root.
-  if @open.is_empty() and (not syntax.is_whitespace(text) or text.has('\r')) {
-    @fragment.has_outer_text = true
-  }
-
+  if @open.is_empty() { @fragment.has_outer_text = true }
   syntax.add_text(edit @fragment.tail, text)
 }
 

@@ -31,6 +31,17 @@ test "the document's default namespace doesn't leak in" {
     == `<a xmlns=""><b/></a>c<p:d xmlns="" t="T"/>`
 }
 
+test "whitespace is kept, but for that around the root of a declared document" {
+  declaration = "<?xml version='1.0'?>"
+  root = "<a xmlns='D'> </a>"
+  expect spliced("{declaration}\n<!--b-->\r\n{root}\n") == "<!--b--><a> </a>"
+  expect spliced(" {root}\r\n") == " <a> </a>\n"
+  expect spliced("{declaration} ") == " "
+  expect spliced("{declaration}{root} {root}") == "<a> </a> <a> </a>"
+  expect spliced("{declaration} {root}b") == " <a> </a>b"
+  expect spliced("{declaration} {root}{each("&#32;", "<![CDATA[ ]]>")}") == " <a> </a> "
+}
+
 test "tags have to nest" {
   expect spliced("<a></b>") fails :malformed_fragment(:mismatched_end, 3)
   expect spliced("</root><root>") fails :malformed_fragment(:mismatched_end, 0)

@@ -11,9 +11,20 @@ pub data RawAttribute { name: RawName, value: Text }
 pub data RawTag { name: RawName, attributes: List<RawAttribute>, is_empty: Bool }
 
 // Text and values are decoded, and a CDATA section is just text.
-pub type Token = start(RawTag) | end(Str) | text(Text) | comment_or_instruction(Text)
+pub type Token =
+  | start(RawTag)
+  | end(Str)
+  | text(Text)
+  // Whitespace that's written as itself, which is the only kind allowed beside a root.
+  | space(Text)
+  | comment_or_instruction(Text)
 
-pub type Reader { size: Size, rest: Str, pub readonly token_start: Int = 0 }
+pub type Reader {
+  size: Size,
+  rest: Str,
+  pub readonly token_start: Int = 0,
+  pub readonly has_xml_declaration: Bool = false,
+}
 
 const name_end = ascii_set(" \t\n\r/>=")
 
@@ -24,6 +35,7 @@ pub fn Reader.new(xml: Str) -> Reader fails Refusal {
   if reader.rest.get("<?xml".size) is some(next) and whitespace.has(next) and reader.eat("<?xml") {
     _ = reader.attributes()
     if not reader.eat("?>") { fail reader.malformed(:bad_instruction) }
+    reader.has_xml_declaration = true
   }
 
   reader
@@ -34,7 +46,7 @@ pub fn Reader.next(edit self) -> Token? fails Refusal {
 
   @token_start = @size - @rest.size
   if @rest.is_empty() { return none }
-  if not @rest.starts_with("<") { return :text(@text()) }
+  if not @rest.starts_with("<") { return @text() }
   if @eat("<!--") { return :comment_or_instruction(@comment()) }
   if @eat("<?") { return :comment_or_instruction(@instruction()) }
   if @eat("<![CDATA[") { return :text(with_line_feeds(@through("]]>", :bad_cdata))) }
@@ -49,10 +61,11 @@ pub spec fn Reader.unread_size(self) -> Int { @rest.size }
 // Blames the token that was read last.
 pub fn Reader.malformed(self, flaw: Flaw) -> Refusal { :malformed_fragment(flaw, @token_start) }
 
-fn Reader.text(edit self) -> Text fails Refusal {
+fn Reader.text(edit self) -> Token fails Refusal {
   raw = @until("<")
   if raw.contains("]]>") { fail @malformed(:bad_cdata) }
-  decoded(with_line_feeds(raw)) else fail @malformed(:bad_reference)
+  if syntax.is_whitespace(raw) { return :space(with_line_feeds(raw)) }
+  :text(decoded(with_line_feeds(raw)) else fail @malformed(:bad_reference))
 }
 
 fn Reader.comment(edit self) -> Text fails Refusal {

@@ -8,7 +8,7 @@ fn summary(xml: Str) -> Text {
         if tag.is_empty { found.push("empty") }
       }
       :end(spelling) => found.push("end {spelling}")
-      :text(text) | :comment_or_instruction(text) => found.push(text)
+      :text(text) | :space(text) | :comment_or_instruction(text) => found.push(text)
     }
   }
 
