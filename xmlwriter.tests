@@ -167,6 +167,14 @@ test "the element's wish for the default namespace wins" {
   expect writer.end_all() == `<a xmlns="urn:page" xmlns:ns1="urn:other"/>`
 }
 
+test "the element's prefix wins over a later wish to make its namespace the default" {
+  unprefixed = Namespace(orders.uri, "")
+  var writer = started(orders.name("a"))
+  if each(true, false) { writer.declare(unprefixed) }
+  writer.name_attribute(Name("type"), unprefixed.name("Sale"))
+  expect writer.end_all() == `<o:a xmlns:o="urn:orders" type="o:Sale"/>`
+}
+
 test "namespace names are compared exactly" {
   var writer = started(Name("a"))
   for uri in ["urn:a", "URN:a", "urn:%61", " urn:a"] {
