@@ -68,6 +68,9 @@ pub fn Scope.enter(edit self, used: [Use]) -> Frame {
   // Every name can then be written, whatever was preferred.
   claim every use in used { not @lacks(use) }
 
+  // A prefix that's free goes to the first use that wants it, whatever the later ones prefer.
+  claim every at in 0..used.size { is_granted_if_first(used, at, old self, self) }
+
   // What's declared wasn't in scope before, and is now.
   claim every binding in result.declared { is_new(binding, old self, self) }
 
@@ -200,6 +203,19 @@ pub spec fn Frame.outside(self, prefix: Str, inside: Str?) -> Str? {
 
 spec fn is_new(binding: Binding, before: Scope, after: Scope) -> Bool {
   before.resolve(binding.prefix) != binding.uri and after.resolve(binding.prefix) == binding.uri
+}
+
+spec fn is_granted_if_first(used: [Use], at: Int, before: Scope, after: Scope) -> Bool {
+  use = used.get(at) else return true
+  prefix = use.namespace.prefix else return true
+  is_first = every earlier in used[..at] {
+    earlier.namespace.uri != use.namespace.uri and earlier.namespace.prefix != prefix
+  }
+
+  // XML lets no prefix stand for no namespace.
+  if is_first and use.namespace.uri != "" and before.lacks(use) and before.is_free(prefix) {
+    after.prefix_for(use.namespace.uri, use.follows_default) == prefix
+  }
 }
 
 spec fn changes_only(declared: [Binding], before: Scope, after: Scope) -> Bool {
