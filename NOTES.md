@@ -15,8 +15,8 @@
 
 ## Other rules
 - The output is XML 1.0 (fifth edition) with Namespaces 1.0.
-- Where preferences clash on one tag, the element's wins, then those given to `declare`, then the attributes', and then those of names inside values. Among those of one kind, the earliest wins.
-- The writer's own calls never rebind a prefix that's in scope. They replace the default namespace only if no name on the tag relies on it, or to clear it for a name in no namespace.
+- Where preferences clash on one tag, the element's wins, then those given to `declare`, then the attributes', and then those of names inside values. Among those of one kind, the earliest wins. That goes for two preferences for one namespace too.
+- The writer's own calls never rebind a prefix that's in scope. They replace the default namespace only if no name on the tag relies on it, or to clear it for a name in no namespace. A namespace that's given to `declare` without a prefix counts as such a name.
 - Preferring xml or xmlns for another namespace counts as a clash. A preferred prefix that isn't a valid name is refused, even if it wouldn't have been used.
 - Namespace names are compared exactly, and aren't checked to be URIs.
 - Empty text or an empty fragment counts as content, so no attribute may follow it, and the element is written as `<a></a>`.

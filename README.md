@@ -59,18 +59,19 @@ These hold for calls that return. The claims take what XML allows from core/stan
 - **Refusals.** Each of the writer's calls refuses exactly what it should, and accepts all else: a forbidden character, an invalid or reserved name or namespace, a duplicate attribute, a second root, or a call that's out of order. A refused call leaves the writer exactly as it was.
 - **Names.** Each element, attribute and name inside a value is written so that, cut at its colon and looked up among the declarations of its own tag and the open elements, it gives the namespace and the local name that you gave. No two attributes of a tag are spelled alike, and none is spelled as a declaration. An end tag is spelled as its start tag was.
 - **Declarations.** A tag declares only bindings that XML allows, none that's already in scope, and no prefix twice. Ending an element restores what every prefix means.
+- **Preferences.** A namespace that isn't in scope gets the prefix that you preferred, if that's free, and nothing ahead of it on the tag has the same namespace or wants the same prefix. Gathering a tag's preferences, in their order, is only tested.
 - **Text.** Each call adds exactly the markup for what you gave it. Escaped text, values and namespace names hold no markup, and read back exactly.
 - **Drains.** A drain returns the finished output, and makes no difference to what later calls accept or write. So the chunks add up to the same document (proved.stet).
 - **Fragments.** `Fragment.parse` always ends, and refuses a forbidden character. No reference is decoded to one.
 
 Where the proofs stop:
 - They cover one name, value or tag at a time. No proof parses a whole document.
-- Names, Declarations and Text are about the writer's own calls, and not about what's inside a fragment. `splice` is proved to write what `Fragment.parse` prepared, and to leave out an optional declaration exactly when it's in scope. It trusts `parse` to have picked those declarations, counted the roots and noticed any text beside them.
+- Names, Declarations, Preferences and Text are about the writer's own calls, and not about what's inside a fragment. `splice` is proved to write what `Fragment.parse` prepared, and to leave out an optional declaration exactly when it's in scope. It trusts `parse` to have picked those declarations, counted the roots and noticed any text beside them.
 - They don't rule out a panic. A few guards and three explicit panics are checked at run time, on counters and on lookups that only a bug here could make fail.
 
 ## What's only tested
 - That a whole document is well-formed, including its `<?xml … ?>` declaration.
 - The rest of reading and rewriting a fragment: which ones are well-formed, that they keep their meaning, and that they repeat no binding.
-- Which prefix is chosen, that `declare` brings its namespace into scope, and which `Refusal` a call fails with.
+- When a wish to be the default namespace is granted, which prefix is invented, that `declare` brings its namespace into scope, and which `Refusal` a call fails with.
 
 The scripts in test/ have Expat, by way of Python 3, read back 10,000 random documents, half of them written with fragments among the calls, and judge 45,000 random fragments, 5,000 of them whole documents. They also write documents that are 200,000 elements long, 200,000 deep and 200,000 attributes wide, and check that 20,000 bindings in scope don't make an element slow to write.

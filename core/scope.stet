@@ -85,34 +85,48 @@ pub fn Scope.enter(edit self, used: [Use]) -> Frame {
 
   numbered_count = @numbering.taken_count()
   var declared = List<Binding>(), outer_default: Text? = none
-  if @new_default(used) is some(uri) {
-    declared.push(Binding { prefix: "", uri })
-    outer_default = replace(edit @default_uri, uri)
+
+  // No prefix can stand for no namespace, so such a name can only be written with no default.
+  if @default_uri != "" and relies_on_default(used, "") {
+    outer_default = replace(edit @default_uri, "")
   }
 
   // Preferences go first, so that an invented prefix can't take the place of one.
-  for use in used {
-    invariant every binding in declared { is_new(binding, old self, self) }
-    invariant changes_only(declared, old self, self)
+  var is_default_free = not relies_on_default(used, @default_uri)
+  for at, use in used {
+    invariant binds_only(declared, old self, self)
     invariant are_well_formed(declared)
-    invariant if relies_on_default(used, "") { @default_uri == "" }
+    invariant outer_default
+      == if @default_uri == old @default_uri { none } else { some(old @default_uri) }
+    invariant if outer_default is not none { not is_default_free and may_declare("", @default_uri) }
+    invariant if relies_on_default(used, "") { @default_uri == "" and not is_default_free }
+    invariant grants_only(used[..at], old self, self)
+    invariant every earlier in 0..at { is_granted_if_first(used, earlier, old self, self) }
 
-    if @lacks(use) and use.namespace.prefix is some(prefix) and @is_free(prefix) {
+    if not @lacks(use) { continue }
+    prefix = use.namespace.prefix else continue
+    if @is_free(prefix) {
       declared.push(@bind(prefix, use.namespace.uri))
+    } else if prefix == "" and use.follows_default and is_default_free {
+      outer_default = replace(edit @default_uri, use.namespace.uri)
+      is_default_free = false
     }
   }
 
   for at, use in used {
-    invariant every binding in declared { is_new(binding, old self, self) }
-    invariant changes_only(declared, old self, self)
+    invariant binds_only(declared, old self, self)
     invariant are_well_formed(declared)
-    invariant if relies_on_default(used, "") { @default_uri == "" }
+    invariant every each in 0..used.size { is_granted_if_first(used, each, old self, self) }
     invariant every earlier in used[..at] { not @lacks(earlier) }
 
     if @lacks(use) {
       prefix = @invent_prefix()
       declared.push(@bind(prefix, use.namespace.uri))
     }
+  }
+
+  if outer_default is not none {
+    declared.insert(0, Binding { prefix: "", uri: @default_uri })
   }
 
   Frame { declared, outer_default, numbered_count }
@@ -136,22 +150,6 @@ pub fn Scope.leave(edit self, take frame: Frame) {
 
   if frame.outer_default is some(uri) { @default_uri = uri }
   @numbering.truncate(frame.numbered_count)
-}
-
-// Returns the default namespace that a tag should switch to, if it should.
-fn Scope.new_default(self, used: [Use]) -> Text? {
-  // No prefix can stand for no namespace, so such a name can only be written with no default.
-  if relies_on_default(used, "") {
-    return if @default_uri == "" { none } else { "" }
-  }
-
-  if relies_on_default(used, @default_uri) { return none }
-
-  asking = try used.first_where(use => {
-    use.follows_default and use.namespace.prefix == "" and @lacks(use)
-  })
-
-  asking.namespace.uri
 }
 
 fn relies_on_default(used: [Use], uri: Str) -> Bool {
@@ -222,6 +220,26 @@ spec fn changes_only(declared: [Binding], before: Scope, after: Scope) -> Bool {
   every prefix: Text {
     after.resolve(prefix) == before.resolve(prefix)
       or any binding in declared { binding.prefix == prefix }
+  }
+}
+
+// Whether these are exactly the prefixes that have been bound, apart from the default namespace.
+spec fn binds_only(declared: [Binding], before: Scope, after: Scope) -> Bool {
+  declared.all(binding => before.is_free(binding.prefix) and is_new(binding, before, after))
+    and every prefix: Text {
+      after.uri_by_prefix.get(prefix) == before.uri_by_prefix.get(prefix)
+        or any binding in declared { binding.prefix == prefix }
+    }
+}
+
+// Whether each namespace that has come into scope has a prefix that one of these uses preferred.
+spec fn grants_only(used: [Use], before: Scope, after: Scope) -> Bool {
+  every prefix: Text {
+    after.resolve(prefix) == before.resolve(prefix)
+      or after.resolve(prefix) == ""
+      or any use in used {
+        use.namespace.prefix == prefix and after.resolve(prefix) == use.namespace.uri
+      }
   }
 }
 
