@@ -88,3 +88,8 @@ test "other broken markup is refused" {
   expect summary("<!DOCTYPE a><a/>") fails :malformed_fragment(:doctype, 0)
   expect summary("<!--\u{1}-->") fails :forbidden_character('\u{1}')
 }
+
+test "a broken XML declaration is blamed as one, where it begins" {
+  expect summary("<?xml version=1.0?>") fails :malformed_fragment(:bad_instruction, 0)
+  expect summary("\u{feff}<?xml version='1.0'>") fails :malformed_fragment(:bad_instruction, 3)
+}
