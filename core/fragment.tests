@@ -69,3 +69,39 @@ test "duplicate attributes are refused, however they're spelled" {
   pair = each("b='' b=''", "xmlns='D' xmlns='D'", "p:b='' q:b='' xmlns:p='P' xmlns:q='&#80;'")
   expect spliced("<a {pair}/>") fails :malformed_fragment(:duplicate_attribute, 0)
 }
+
+// A document with every kind of token, and the flaws that each could be refused with. A comment
+// or a CDATA section whose opening is damaged can only be read as a tag.
+const sample: List<(Text, List<refusal.Flaw>)> = [
+  (`<?xml version="1.0" encoding='UTF-8'?>`, [:bad_instruction]),
+  (`<?xml-stylesheet href="feed.xsl"?>`, [:bad_instruction]),
+  ("<!-- An Atom feed -->", [:bad_tag, :bad_comment]),
+  (`<feed xmlns="http://www.w3.org/2005/Atom" xmlns:p="P">`, [:bad_tag, :bad_reference]),
+  (`<link href="?a&amp;b" xml:lang="fr"/>`, [:bad_tag, :bad_reference]),
+  ("Caf&#xE9;\r\n&#38; thé", [:bad_reference]),
+  ("<![CDATA[<b>]]>", [:bad_tag, :bad_cdata]),
+  ("</feed>", [:bad_tag]),
+]
+
+test "a document with every kind of token is spliced" {
+  expect spliced(sample.map(((token, _)) => token).join(""))
+    == `<?xml-stylesheet href="feed.xsl"?><!-- An Atom feed -->`
+      + `<feed xmlns="http://www.w3.org/2005/Atom"><link href="?a&amp;b" xml:lang="fr"/>`
+      + "Café\n&amp; thé&lt;b&gt;</feed>"
+}
+
+test "a refusal gives the kind and the place of the token that's damaged" {
+  var before: Text = each("", "\u{feff}")
+  stray = each("&", "=", "\"", "'")
+  for index, (token, flaws) in sample {
+    after = sample[index + 1..].map(((later, _)) => later).join("")
+    for size in 2..token.size {
+      head = token.first_bytes(size)
+      _ = Fragment.parse("{before}{head}{stray}{token[head.size..]}{after}") catch e {
+        expect e is :malformed_fragment(flaw, at) and flaws.has(flaw) and at == before.size
+      }
+    }
+
+    before += token
+  }
+}
