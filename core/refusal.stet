@@ -13,7 +13,8 @@ pub type Refusal =
   | text_outside_root
   | second_root
   | unfinished
-  | malformed_fragment(Flaw, Int)  // The number is the byte at which the faulty tag or text begins.
+  // The number is the byte at which the faulty tag or text begins, or where an end tag is missing.
+  | malformed_fragment(Flaw, Int)
 
 pub table Flaw        | description: Str {
   bad_tag             | "a broken tag"

@@ -31,9 +31,10 @@ const name_end = ascii_set(" \t\n\r/>=")
 // Skips a byte order mark and an XML declaration, so that a whole document can be a fragment.
 pub fn Reader.new(xml: Str) -> Reader fails Refusal {
   check_characters(xml)
-  var reader = Reader { size: xml.size, rest: xml.trim_prefix("\u{feff}") }
+  rest = xml.trim_prefix("\u{feff}")
+  var reader = Reader { size: xml.size, rest, token_start: xml.size - rest.size }
   if reader.rest.get("<?xml".size) is some(next) and whitespace.has(next) and reader.eat("<?xml") {
-    _ = reader.attributes()
+    _ = reader.attributes() catch _ { fail reader.malformed(:bad_instruction) }
     if not reader.eat("?>") { fail reader.malformed(:bad_instruction) }
     reader.has_xml_declaration = true
   }
