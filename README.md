@@ -51,7 +51,7 @@ A call fails with a `Refusal` for a forbidden character, an invalid or reserved 
 - A name in no namespace gets `xmlns=""` where it needs it, even inside a value.
 
 ## Fragments
-A fragment is any well-formed mix of elements, text, comments and processing instructions, or a whole document without a DOCTYPE, such as another Writer's. It has to declare its own prefixes, and it keeps them, so the names in its values keep their meaning. Declarations that are already in scope are left out, and your default namespace doesn't leak in. Its exact bytes aren't kept: CDATA becomes escaped text, for instance. A document that begins with `<?xml … ?>` loses that, and the whitespace around its root. Any other whitespace is kept as text.
+A fragment is any well-formed mix of elements, text, comments and processing instructions, or a whole document without a DOCTYPE, such as another Writer's. It has to declare its own prefixes, and it keeps them, so the names in its values keep their meaning. Declarations that are already in scope are left out, and your default namespace doesn't leak in. Its exact bytes aren't kept: CDATA becomes escaped text, for instance. A document that begins with `<?xml … ?>` loses that, whatever it says, and the whitespace around its root. Any other whitespace is kept as text.
 
 ## What's proved
 These hold for calls that return. The claims take what XML allows from core/standard.stet, which restates the standards and shares nothing with the code.
