@@ -251,14 +251,4 @@ spec fn are_well_formed(declared: [Binding]) -> Bool {
   }
 }
 
-proof fn invented_prefix_is_a_name(number: Size) {
-  claim is_ncname("ns" + signed_decimal(number))
-
-  ascii_is_its_own_characters("ns" + signed_decimal(number))
-}
-
-proof fn ascii_is_its_own_characters(text: [u8]) {
-  require every byte in text { byte < 128 }
-
-  claim utf8_chars(text) == text.map(byte => Int(byte))
-}
+proof fn invented_prefix_is_a_name(number: Size) { claim is_ncname("ns" + signed_decimal(number)) }
