@@ -1,27 +1,37 @@
 # Notes
 
 ## Open questions
-- **What is a fragment "built elsewhere"?** It's taken to be XML text, from another Writer or from any other program.
-- **Is a "binding" a namespace, or a prefix with its namespace?** It's taken to be the pair. The writer's own calls go further, and reuse a namespace under whatever prefix it has. A fragment keeps its own prefixes, even for a namespace that's in scope under another, since its values may use them in ways that the writer can't see.
-- **Does a fragment's meaning include what it inherits?** It's taken to be its names, text and values. So the document's xml:lang, xml:space and xml:base apply inside it, as does a prefix that only its values use and that it never declares. An English fragment with no xml:lang is thus French inside `<a xml:lang="fr">`. The alternative is to reset xml:lang and xml:space on its roots, which their schema may not allow.
-- **Is `<b/>` and a line break, with no XML declaration, a document or content?** It's taken to be content, so the line break becomes text where it's spliced. The alternative is a second call, by which the caller says that it's a document.
-- **Do older parsers have to be able to read every name?** Names follow XML 1.0's fifth edition, which allows some, such as `ș`, that Expat refuses, and so Python does too. The alternative is to refuse whatever the fourth edition did.
+None.
 
 ## Rules that must always hold
 1. Every element, every attribute and every name inside a value reads back in the namespace that I gave, whatever prefixes I preferred.
 2. A binding that's already in scope is never declared again.
-3. Forbidden characters, duplicate attributes and a second root are refused, and a refused call changes nothing, so I can carry on.
+3. Forbidden characters, duplicate attributes and a second root are refused, and a refused call changes nothing, the layout included, so I can carry on.
 4. A finished document is well-formed, and its text and values read back exactly as I gave them.
-5. A fragment means the same in my document as it did alone.
+5. A fragment means the same in my document as it did alone: it keeps its names, text and values. But it inherits my document's xml:lang, xml:space and xml:base, and any prefix that only its values use and that it never declares.
 6. The chunks add up to the same document, whenever I drain them.
+7. Indenting never changes my data. The calls that are accepted give the same document as without an indent, but for whitespace outside the root, and directly inside laid-out elements, which hold no other text. That whitespace is the only exception to rules 4 and 5.
 
 ## Other rules
-- The output is XML 1.0 (fifth edition) with Namespaces 1.0.
+- The output is XML 1.0 (fifth edition) with Namespaces 1.0. Every name that it allows is written, even one such as `ș` that some older parsers can't read.
+- A binding is a prefix with its namespace. The writer's own calls reuse a namespace under whatever prefix it has. A fragment keeps its own prefixes, even for a namespace that's in scope under another.
 - Where preferences clash on one tag, the element's wins, then those given to `declare`, then the attributes', and then those of names inside values. Among those of one kind, the earliest wins. That goes for two preferences for one namespace too.
 - The writer's own calls never rebind a prefix that's in scope. They replace the default namespace only if no name on the tag relies on it, or to clear it for a name in no namespace. A namespace that's given to `declare` without a prefix counts as such a name.
 - Preferring xml or xmlns for another namespace counts as a clash. A preferred prefix that isn't a valid name is refused, even if it wouldn't have been used.
 - Namespace names are compared exactly, and aren't checked to be URIs.
 - Empty text or an empty fragment counts as content, so no attribute may follow it, and the element is written as `<a></a>`.
-- A fragment's byte order mark and XML declaration are dropped, whatever version or encoding that names. The declaration only has to hold well-formed attributes, and their names aren't checked.
-- A fragment's whitespace is kept, but for that around the root of a whole document that has an XML declaration.
+- A fragment is XML text, from another Writer or from any other program.
+- A fragment's byte order mark and XML declaration are dropped, whatever that says. The declaration only has to hold well-formed attributes, and their names aren't checked.
+- A fragment's whitespace is kept, but for that around the root of a whole document that has an XML declaration, and that beside children that are laid out. Without a declaration, `<b/>` and a line break is content, and not a document.
 - A fragment's references and CDATA sections are text even if they're blank, so they can't be spliced outside the root.
+
+### With an indent
+- An indent is one or more spaces or tabs, in any mix.
+- An element is inline, and so written as without an indent, if its first content is text (even empty or blank), if it has xml:space="preserve", if `keep_inline` was called on it, or if it's inside an inline element (even with xml:space="default").
+- What counts for xml:space is the value that's written. It may be made of several parts, or of a name that gets no prefix, and has to be exactly `preserve`.
+- `keep_inline` is refused unless a start tag can still take attributes, with or without an indent, and it leaves that tag open.
+- Any other element is laid out from its first child on. Each element, comment and processing instruction directly inside it begins a line, with one indent for each element around it, and its end tag gets a line level with its start tag. Line breaks are line feeds, and no tag is wrapped.
+- Text in an element that's already laid out is refused, even if it's empty or blank. If it has a forbidden character, it's refused for that.
+- A fragment whose top level has children, and at most plain whitespace beside them, counts as those children. Unless it's in inline content, each gets a line, and that whitespace is dropped. Nothing changes inside its elements.
+- An empty fragment closes the start tag, but is neither text nor a child. One with only a byte order mark or an XML declaration is empty too. Any other fragment is text, even an empty CDATA section.
+- Outside the root, a line feed follows the root, and each comment or processing instruction.
