@@ -8,6 +8,7 @@ pub module
 part core/writer_terms
 
 import ./core/fragment as fragments
+import ./core/layout { Layout }
 import ./core/names { is_valid, is_valid_namespace, is_valid_value }
 import ./core/refusal { check_characters }
 import ./core/scope { Scope }
@@ -18,6 +19,7 @@ import ./core/tag { Element, Tag }
 pub type Flaw = refusal.Flaw
 
 pub type Fragment = fragments.Fragment
+pub type Indent = layout.Indent
 pub type Name = names.Name
 pub type Namespace = names.Namespace
 pub type Part = names.Part
@@ -28,6 +30,7 @@ pub const xml_namespace: Namespace = Namespace(names.xml_uri, "xml")
 
 pub type Writer {
   output: Text,  // What's finished, and hasn't been drained.
+  layout: Layout,
   pending: Tag? = none,
   open: List<Element> = [],
   scope: Scope = Scope(),
@@ -58,11 +61,15 @@ pub type Writer {
   }
 
 // The output is UTF-8, which doesn't need an <?xml … ?> declaration, though some readers want one.
-pub fn Writer.new(xml_declaration: Bool = false) -> Writer {
+//
+// With an indent, each child of an element gets its own line, unless the element is inline, as it
+// is if it begins with text. `Indent.of(text)` checks an indent that comes from outside.
+pub fn Writer.new(xml_declaration: Bool = false, indent: Indent? = none) -> Writer {
   claim result.depth() == 0 and not result.has_root
 
   Writer {
     output: if xml_declaration { "<?xml version=\"1.0\" encoding=\"UTF-8\"?>\n" } else { "" },
+    layout: Layout(indent),
   }
 }
 
@@ -79,6 +86,7 @@ pub fn Writer.start(edit self, take name: Name) fails Refusal {
   if @has_root and @depth() == 0 { fail :second_root }
   started = Tag(name)
   @close_start_tag()
+  @layout.before_start_tag(edit @output, @open.size)
   @pending = started
   @has_root = true
 }
@@ -154,7 +162,8 @@ pub fn Writer.element(edit self, take name: Name, text: Str) fails Refusal {
   prove identical(started.scope, (old self).content_scope())
 }
 
-// Writes text, escaped. Outside the root it can only be whitespace.
+// Writes text, escaped. Outside the root it can only be whitespace, and an element that's already
+// laid out can't take any.
 pub fn Writer.text(edit self, text: Str) fails Refusal {
   claim succeeds == if (old self).depth() > 0 { not has_forbidden(text) } else { is_blank(text) }
   claim if has_forbidden(text) { fails }
@@ -169,7 +178,7 @@ pub fn Writer.text(edit self, text: Str) fails Refusal {
 
   check_characters(text)
   if @depth() > 0 {
-    @close_start_tag()
+    @begin_text()
     syntax.add_text(edit @output, text)
   } else {
     if not syntax.is_whitespace(text) { fail :text_outside_root }
@@ -192,9 +201,10 @@ pub fn Writer.splice(edit self, fragment: Fragment) fails Refusal {
   if @depth() == 0 {
     if fragment.root_count > 1 or (fragment.root_count == 1 and @has_root) { fail :second_root }
     if fragment.has_outer_text { fail :text_outside_root }
+  } else {
+    @begin_text()
   }
 
-  @close_start_tag()
   fragments.add_fragment(edit @output, fragment, @scope)
   if fragment.root_count > 0 { @has_root = true }
 }
@@ -218,9 +228,12 @@ pub fn Writer.end(edit self) fails Refusal {
     @scope.leave(element.frame)
   } else {
     element = @open.pop() else fail :no_open_element
+    @layout.before_end_tag(edit @output, @open.size + 1)
     @output.add("</{element.spelling}>")
     @scope.leave(element.frame)
   }
+
+  @layout.after_element(edit @output, @open.size)
 }
 
 // Removes and returns what's been written so far, apart from a start tag that can still take
@@ -240,6 +253,13 @@ pub fn Writer.finish(edit self) -> Text fails Refusal {
 
   if not @has_root or @depth() > 0 { fail :unfinished }
   @drain()
+}
+
+// Readies the innermost element for text, which makes it inline.
+fn Writer.begin_text(edit self) fails Refusal {
+  if @layout.is_laid_out() { fail :text_in_laid_out_element }
+  @layout.keep_inline(@depth())
+  @close_start_tag()
 }
 
 fn Writer.close_start_tag(edit self) {

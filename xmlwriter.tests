@@ -306,3 +306,104 @@ test "the line break after another writer's XML declaration doesn't become text"
   writer.text("able")
   expect writer.end_all() == "<a>un<b>break</b>able</a>"
 }
+
+fn indented(root: Name) -> Writer {
+  var writer = Writer(indent: "  ")
+  writer.start(root)
+  writer
+}
+
+test "an indented document has a line for each child, whenever it's drained" {
+  drains = each(true, false)
+  var writer = Writer(xml_declaration: true, indent: "  "), xml = ""
+  for call in 0..9 {
+    match call {
+      0 => writer.start(orders.name("order"))
+      1 => writer.attribute(Name("id"), "7")
+      2 => writer.start(orders.name("lines"))
+      3 => writer.element(orders.name("item"), "Fish & chips")
+      4 => writer.start(orders.name("gift"))
+      7 => writer.element(orders.name("note"), "")
+      else => writer.end()
+    }
+
+    if drains { xml += writer.drain() }
+    if drains and call == 3 { expect xml.ends_with("</o:item>") }
+  }
+
+  expect xml + writer.finish() == """
+    <?xml version="1.0" encoding="UTF-8"?>
+    <o:order xmlns:o="urn:orders" id="7">
+      <o:lines>
+        <o:item>Fish &amp; chips</o:item>
+        <o:gift/>
+      </o:lines>
+      <o:note></o:note>
+    </o:order>
+
+    """
+}
+
+test "an indented drain holds back only the start tag that can still take attributes" {
+  var writer = indented(Name("a"))
+  writer.start(Name("b"))
+  expect writer.drain() == "<a>\n  "
+  writer.end()
+  expect writer.drain() == "<b/>"
+  writer.end()
+  expect writer.drain() == "\n</a>\n"
+  expect writer.finish() == ""
+}
+
+test "an element that begins with any text is inline, and so is all that's inside it" {
+  first = each("a ", " ", "")
+  var writer = indented(Name("doc"))
+  writer.start(Name("p"))
+  writer.text(first)
+  writer.start(Name("b"))
+  writer.element(Name("i"), "c")
+  writer.end()
+  writer.text("d")
+  writer.end()
+  writer.start(Name("z"))
+  writer.start(Name("y"))
+  expect writer.end_all()
+    == "<doc>\n  <p>{first}<b><i>c</i></b>d</p>\n  <z>\n    <y/>\n  </z>\n</doc>\n"
+}
+
+test "text is refused in an element that's laid out, and changes nothing" {
+  var writer = indented(Name("a"))
+  writer.element(Name("b"), "1")
+  expect writer.text(each("x", " ", "")) fails :text_in_laid_out_element
+  expect writer.text("\u{0}") fails :forbidden_character(_)
+  writer.element(Name("c"), "2")
+  expect writer.end_all() == "<a>\n  <b>1</b>\n  <c>2</c>\n</a>\n"
+}
+
+test "a child that's refused doesn't lay its parent out" {
+  var writer = indented(Name("a"))
+  expect writer.start(Name("1x")) fails :invalid_name(_)
+  expect writer.element(Name("b"), "\u{0}") fails :forbidden_character(_)
+  expect writer.drain() == ""
+  writer.text("t")
+  expect writer.end_all() == "<a>t</a>\n"
+}
+
+test "a line break follows an indented root, and text beside it is written as it's given" {
+  var writer = Writer(indent: "\t")
+  writer.text(" ")
+  writer.start(Name("a"))
+  writer.end()
+  expect writer.text("x") fails :text_outside_root
+  writer.text("\r")
+  expect writer.finish() == " <a/>\n\r"
+}
+
+test "an indent is one or more spaces or tabs" {
+  expect Indent.of(each("", "x", "\n", "\r", "\u{a0}", " x", " \n")) is none
+
+  unit: Text = each(" ", "\t", " \t ")
+  var writer = Writer(indent: Indent.of(unit))
+  for _ in 0..3 { writer.start(Name("a")) }
+  expect writer.end_all() == "<a>\n{unit}<a>\n{unit}{unit}<a/>\n{unit}</a>\n</a>\n"
+}

@@ -15,6 +15,7 @@ pub type Refusal =
   | unfinished
   // The number is the byte at which the faulty tag or text begins, or where an end tag is missing.
   | malformed_fragment(Flaw, Int)
+  | text_in_laid_out_element
 
 pub table Flaw        | description: Str {
   bad_tag             | "a broken tag"
@@ -43,6 +44,9 @@ pub Refusal is Shown {
       :second_root => "the document already has a root element"
       :unfinished => "the document has no root element, or hasn't ended it"
       :malformed_fragment(flaw, at) => "the fragment has {flaw.description} at byte {at}"
+      :text_in_laid_out_element =>
+        "the element's children are already indented, so it can't take text: "
+          + "begin it with text to keep it inline"
     }
   }
 }

@@ -1,0 +1,57 @@
+// Decides where an indented document's line breaks go. They're written as soon as they're due, so
+// nothing is held back, and an element that has been given one can't take text.
+//
+// A depth counts the open elements, so it's 1 directly inside the root, and 0 outside it.
+
+// One or more spaces or tabs.
+pub type Indent = Text where not it.is_empty() and it.bytes.all(byte => byte is ' ' | '\t')
+
+type Content =
+  | undecided  // It has had neither text nor a child.
+  | laid_out
+  | inline_from(Int)  // The depth of the outermost element that's inline.
+
+// Only the innermost element's content is kept. Those around it have a child, so they're laid out
+// down to where inline content begins.
+pub type Layout { indent: Text, content: Content }
+
+// Without an indent, the whole document is inline.
+pub fn Layout.new(indent: Indent?) -> Layout {
+  match indent {
+    some(unit) => Layout { indent: unit, content: :laid_out }
+    none => Layout { indent: "", content: :inline_from(0) }
+  }
+}
+
+pub fn Layout.is_inline(self) -> Bool { @content is :inline_from(_) }
+
+pub fn Layout.is_laid_out(self) -> Bool { @content is :laid_out }
+
+// Makes the innermost element inline, unless its layout is already decided.
+pub fn Layout.keep_inline(edit self, depth: Int) {
+  if @content is :undecided { @content = :inline_from(depth) }
+}
+
+// Begins the line of an element that's about to be started at this depth.
+pub fn Layout.before_start_tag(edit self, edit out: Text, depth: Int) {
+  if @is_inline() { return }
+  if depth > 0 { @add_line(edit out, depth) }
+  @content = :undecided
+}
+
+// Begins the line of the innermost element's end tag, if that gets one.
+pub fn Layout.before_end_tag(self, edit out: Text, depth: Int) {
+  if @is_laid_out() { @add_line(edit out, depth - 1) }
+}
+
+// Returns to the content at this depth, once an element in it has been ended.
+pub fn Layout.after_element(edit self, edit out: Text, depth: Int) {
+  if @content is :inline_from(outermost) and outermost <= depth { return }
+  if depth == 0 { out.push('\n') }
+  @content = :laid_out
+}
+
+fn Layout.add_line(self, edit out: Text, depth: Int) {
+  out.push('\n')
+  for _ in 0..depth { out.add(@indent) }
+}
