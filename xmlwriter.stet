@@ -138,6 +138,13 @@ pub fn Writer.declare(edit self, take namespace: Namespace) fails Refusal {
   pending.declare(namespace)
 }
 
+// Has the element that was just started written as it would be without an indent, along with all
+// that's inside it. Use this for prose that begins with markup, and for content to be signed.
+pub fn Writer.keep_inline(edit self) fails Refusal {
+  if @pending is none { fail :no_start_tag }
+  @layout.keep_inline(@depth())
+}
+
 // Writes a whole element that holds only text.
 pub fn Writer.element(edit self, take name: Name, text: Str) fails Refusal {
   claim fails == ((old self).is_complete() or not is_valid(old name) or has_forbidden(text))
@@ -266,4 +273,5 @@ fn Writer.close_start_tag(edit self) {
   pending = @pending.take() else return
   @open.push(pending.write(edit @scope, edit @output))
   @output.push('>')
+  if not @layout.is_inline() and pending.preserves_space(@scope) { @layout.keep_inline(@open.size) }
 }

@@ -407,3 +407,107 @@ test "an indent is one or more spaces or tabs" {
   for _ in 0..3 { writer.start(Name("a")) }
   expect writer.end_all() == "<a>\n{unit}<a>\n{unit}{unit}<a/>\n{unit}</a>\n</a>\n"
 }
+
+test "prose that begins with markup can be kept inline, which changes nothing without an indent" {
+  (indent, expected) = each(
+    (
+      Indent.of("  "),
+      "<doc>\n  <p>a <b><i>c</i></b></p>\n  <p n=\"2\"><b>x</b> y</p>\n  <z>1</z>\n</doc>\n",
+    ),
+    (none, `<doc><p>a <b><i>c</i></b></p><p n="2"><b>x</b> y</p><z>1</z></doc>`),
+  )
+
+  var writer = Writer(indent: indent)
+  writer.start(Name("doc"))
+  writer.start(Name("p"))
+  writer.text("a ")
+  writer.start(Name("b"))
+  writer.element(Name("i"), "c")
+  writer.end()
+  writer.end()
+  writer.start(Name("p"))
+  writer.keep_inline()
+  writer.attribute(Name("n"), "2")
+  writer.element(Name("b"), "x")
+  writer.text(" y")
+  writer.end()
+  writer.element(Name("z"), "1")
+  expect writer.end_all() == expected
+}
+
+test "keeping an element inline needs its start tag to be open" {
+  var writer = Writer(indent: each(Indent.of("  "), none))
+  expect writer.keep_inline() fails :no_start_tag
+  writer.start(Name("a"))
+  writer.element(Name("b"), "1")
+  expect writer.keep_inline() fails :no_start_tag
+  writer.start(Name("c"))
+  writer.text("")
+  expect writer.keep_inline() fails :no_start_tag
+}
+
+test "being kept inline ends with the outermost element that asked for it" {
+  var writer = indented(Name("a"))
+  writer.start(Name("b"))
+  writer.keep_inline()
+  writer.end()
+  writer.start(Name("c"))
+  writer.keep_inline()
+  writer.start(Name("d"))
+  writer.keep_inline()
+  writer.end()
+  writer.start(Name("e"))
+  writer.end()
+  writer.end()
+  writer.start(Name("f"))
+  expect writer.end_all() == "<a>\n  <b/>\n  <c><d/><e/></c>\n  <f/>\n</a>\n"
+}
+
+test "the refusal of text in a laid-out element says how to avoid it" {
+  expect "{Refusal.text_in_laid_out_element}".contains("call keep_inline() just after starting it")
+}
+
+test "xml:space keeps an element inline, and can't be undone inside it" {
+  var writer = indented(Name("doc"))
+  writer.start(Name("pre"))
+  writer.mixed_attribute(xml_namespace.name("space"), [:text("pre"), :text("serve")])
+  writer.start(Name("a"))
+  writer.attribute(xml_namespace.name("space"), "default")
+  writer.element(Name("b"), "1")
+  writer.end()
+  writer.end()
+  writer.start(Name("c"))
+  writer.attribute(Name("space"), "preserve")
+  writer.element(Name("d"), "2")
+  expect writer.end_all() == """
+    <doc>
+      <pre xml:space="preserve"><a xml:space="default"><b>1</b></a></pre>
+      <c space="preserve">
+        <d>2</d>
+      </c>
+    </doc>
+
+    """
+}
+
+test "what counts for xml:space is the value that's written" {
+  values: List<(List<Part>, Text)> = [
+    ([:text("preserve")], "preserve"),
+    ([:name(Name("preserve"))], "preserve"),
+    ([:name(page.name("preserve"))], "preserve"),
+    ([:text("pre"), :path_name(Name("serve")), :text("")], "preserve"),
+    ([:path_name(page.name("preserve"))], "ns1:preserve"),
+    ([:name(orders.name("preserve"))], "o:preserve"),
+    ([:text("preserve"), :text(" ")], "preserve "),
+    ([:text("default")], "default"),
+    ([], ""),
+  ]
+
+  (parts, written) = each(values)
+  var writer = indented(page.name("a"))
+  writer.mixed_attribute(Namespace(xml_namespace.uri, "other").name("space"), parts)
+  writer.start(page.name("b"))
+  xml = writer.end_all()
+  expect xml.contains(" xml:space=\"{written}\">")
+  expect xml.lines().size == if written == "preserve" { 1 } else { 3 }
+}

@@ -46,7 +46,7 @@ pub Refusal is Shown {
       :malformed_fragment(flaw, at) => "the fragment has {flaw.description} at byte {at}"
       :text_in_laid_out_element =>
         "the element's children are already indented, so it can't take text: "
-          + "begin it with text to keep it inline"
+          + "call keep_inline() just after starting it, or begin it with text"
     }
   }
 }

@@ -3,7 +3,7 @@
 
 part tag_terms
 
-import ./names { Name, Namespace, Part, is_valid, is_valid_namespace, is_valid_value }
+import ./names { Name, Namespace, Part, is_valid, is_valid_namespace, is_valid_value, xml_uri }
 import ./refusal { Refusal, check_attribute_name, check_characters, check_name, check_namespace }
 import ./scope { Binding, Frame, Scope, Use }
 import ./standard
@@ -89,6 +89,21 @@ pub fn Tag.write(self, edit scope: Scope, edit out: Text) -> Element {
   }
 
   Element { spelling, frame }
+}
+
+// Whether the tag is written with xml:space="preserve". This needs the scope inside its element,
+// since the value may hold a name, which is only spelled that way if it gets no prefix.
+pub fn Tag.preserves_space(self, scope: Scope) -> Bool {
+  attribute = @attributes.get((xml_uri, "space")) else return false
+  var value = ""
+  for part in attribute.value {
+    match part {
+      :text(text) => value.add(text)
+      :name(name) | :path_name(name) => add_name(edit value, scope, name, part is :name(_))
+    }
+  }
+
+  value == "preserve"
 }
 
 pub data Entered { frame: Frame, scope: Scope }
