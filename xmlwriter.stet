@@ -86,7 +86,7 @@ pub fn Writer.start(edit self, take name: Name) fails Refusal {
   if @has_root and @depth() == 0 { fail :second_root }
   started = Tag(name)
   @close_start_tag()
-  @layout.before_start_tag(edit @output, @open.size)
+  @layout.before_child(edit @output, @open.size)
   @pending = started
   @has_root = true
 }
@@ -194,6 +194,9 @@ pub fn Writer.text(edit self, text: Str) fails Refusal {
 }
 
 // Writes a fragment, leaving out the declarations that are already in scope. It may be the root.
+//
+// With an indent, a fragment that has only whitespace beside its top-level children counts as those
+// children. Any other counts as text, unless it's empty.
 pub fn Writer.splice(edit self, fragment: Fragment) fails Refusal {
   spec has_second_root = Int(old @has_root) + fragment.root_count > 1
 
@@ -205,14 +208,21 @@ pub fn Writer.splice(edit self, fragment: Fragment) fails Refusal {
 
   claim if succeeds { @depth() == (old self).depth() and @pending is none }
 
+  kind = fragments.kind_of(fragment)
   if @depth() == 0 {
     if fragment.root_count > 1 or (fragment.root_count == 1 and @has_root) { fail :second_root }
     if fragment.has_outer_text { fail :text_outside_root }
-  } else {
+  } else if kind is :text {
     @begin_text()
   }
 
-  fragments.add_fragment(edit @output, fragment, @scope)
+  @close_start_tag()
+  if kind is :children and not @layout.is_inline() {
+    fragments.add_children(edit @output, fragment, @scope, edit @layout, @open.size)
+  } else {
+    fragments.add_fragment(edit @output, fragment, @scope)
+  }
+
   if fragment.root_count > 0 { @has_root = true }
 }
 
@@ -240,7 +250,7 @@ pub fn Writer.end(edit self) fails Refusal {
     @scope.leave(element.frame)
   }
 
-  @layout.after_element(edit @output, @open.size)
+  @layout.after_child(edit @output, @open.size)
 }
 
 // Removes and returns what's been written so far, apart from a start tag that can still take

@@ -511,3 +511,107 @@ test "what counts for xml:space is the value that's written" {
   expect xml.contains(" xml:space=\"{written}\">")
   expect xml.lines().size == if written == "preserve" { 1 } else { 3 }
 }
+
+test "a fragment's children each get a line, unless they're in inline content" {
+  fragment = Fragment.parse("<!--c--> <o:a xmlns:o=\"urn:orders\"><o:b/> </o:a>\n<?p d?>\n")
+  var laid_out = indented(orders.name("order")), kept = indented(orders.name("order"))
+  laid_out.splice(fragment)
+  expect laid_out.text("") fails :text_in_laid_out_element
+  expect laid_out.end_all() == """
+    <o:order xmlns:o="urn:orders">
+      <!--c-->
+      <o:a><o:b/> </o:a>
+      <?p d?>
+    </o:order>
+
+    """
+
+  kept.keep_inline()
+  kept.splice(fragment)
+  expect kept.end_all()
+    == "<o:order xmlns:o=\"urn:orders\"><!--c--> <o:a><o:b/> </o:a>\n<?p d?>\n</o:order>\n"
+}
+
+test "a laid-out fragment gets the declarations that it would without an indent" {
+  var writer = indented(page.name("a"))
+  writer.splice(
+    Fragment.parse(` <é><p:c xmlns:p="P">ü</p:c></é><!--é--><d xmlns="urn:page" xmlns:q="Q"/> `)
+  )
+  expect writer.end_all() == """
+    <a xmlns="urn:page">
+      <é xmlns=""><p:c xmlns:p="P">ü</p:c></é>
+      <!--é-->
+      <d xmlns:q="Q"/>
+    </a>
+
+    """
+}
+
+test "a fragment with text at its top level, or only whitespace, counts as text" {
+  (xml, written) = each(
+    ("x<c/>", "x<c/>"),
+    ("<c/>x", "<c/>x"),
+    ("<c/>&#32;", "<c/> "),
+    (" ", " "),
+    ("<![CDATA[]]>", ""),
+  )
+
+  var laid_out = indented(Name("a")), fresh = indented(Name("a"))
+  laid_out.element(Name("b"), "1")
+  expect laid_out.splice(Fragment.parse(xml)) fails :text_in_laid_out_element
+  expect laid_out.keep_inline() fails :no_start_tag
+  laid_out.element(Name("c"), "2")
+  expect laid_out.end_all() == "<a>\n  <b>1</b>\n  <c>2</c>\n</a>\n"
+
+  fresh.splice(Fragment.parse(xml))
+  fresh.element(Name("b"), "1")
+  expect fresh.end_all() == "<a>{written}<b>1</b></a>\n"
+}
+
+test "an empty fragment closes the start tag, but is neither text nor a child" {
+  empty = Fragment.parse(each("", "\u{feff}", `<?xml version="1.0"?>`))
+  var ended = indented(Name("a"))
+  ended.splice(empty)
+  expect ended.start(Name("1x")) fails :invalid_name(_)
+  expect ended.keep_inline() fails :no_start_tag
+
+  var with_text = copy ended, with_child = copy ended
+  expect ended.end_all() == "<a></a>\n"
+
+  with_text.text("t")
+  with_text.element(Name("b"), "1")
+  expect with_text.end_all() == "<a>t<b>1</b></a>\n"
+
+  with_child.element(Name("b"), "1")
+  with_child.splice(empty)
+  expect with_child.end_all() == "<a>\n  <b>1</b>\n</a>\n"
+}
+
+test "xml:space holds when a fragment closes the start tag" {
+  xml = each("", "<b/> <c/>")
+  var writer = indented(Name("a"))
+  writer.attribute(xml_namespace.name("space"), "preserve")
+  writer.splice(Fragment.parse(xml))
+  writer.start(Name("d"))
+  expect writer.end_all() == "<a xml:space=\"preserve\">{xml}<d/></a>\n"
+}
+
+test "outside the root, a line break follows each comment and processing instruction" {
+  var writer = Writer(indent: "\t")
+  writer.splice(Fragment.parse("<!--c--> <?p d?>"))
+  writer.start(Name("a"))
+  writer.element(Name("b"), "1")
+  writer.end()
+  writer.text("\n")
+  writer.splice(Fragment.parse("<!--e-->"))
+  expect writer.finish() == "<!--c-->\n<?p d?>\n<a>\n\t<b>1</b>\n</a>\n\n<!--e-->\n"
+}
+
+test "a fragment that's the root is followed by a line break, and is unchanged inside" {
+  var writer = Writer(indent: "  ")
+  writer.splice(Fragment.parse("\t"))
+  writer.splice(Fragment.parse(" <a><b/> </a> <!--c--> "))
+  expect writer.splice(Fragment.parse("<d/>")) fails :second_root
+  expect writer.splice(Fragment.parse("&#32;")) fails :text_outside_root
+  expect writer.finish() == "\t<a><b/> </a>\n<!--c-->\n"
+}

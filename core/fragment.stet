@@ -3,6 +3,7 @@
 // A fragment keeps its own prefixes, and hides the document's where they clash. Renaming them isn't
 // safe, since only its schema could say which values hold names.
 
+import ./layout { Layout }
 import ./names { xml_uri, xmlns_uri }
 import ./refusal { Refusal }
 import ./scope { Binding, Scope }
@@ -13,9 +14,19 @@ import ./tokens { RawName, RawTag, Reader }
 // A declaration that's only written if the document lacks it, and the markup that leads up to it.
 data Piece { markup: Text, binding: Binding }
 
+// A byte in a piece's markup, or in the tail if it's past the last piece.
+data Place { piece: Size, at: Size }
+
+// An element, a comment or a processing instruction at the top level.
+data Child { start: Place, end: Place }
+
+// What a fragment counts as in an indented document.
+pub type Kind = empty | children | text
+
 pub type Fragment {
   pieces: List<Piece> = [],
-  tail: Text = "",                            // The markup after the last piece.
+  tail: Text = "",  // The markup after the last piece.
+  children: List<Child> = [],
   pub readonly root_count: Size = 0,          // How many elements are at its top level.
   pub readonly has_outer_text: Bool = false,  // Whether more than plain whitespace is beside them.
 }
@@ -43,9 +54,12 @@ pub fn Fragment.parse(xml: Str) -> Fragment fails Refusal {
 fn read_fragment(reader: Reader, keeps_outer_space: Bool) -> Fragment fails Refusal {
   var parser = Parser { reader }
   parser.bind("xml", xml_uri)
+  var start = next_place(parser.fragment)  // Where the top-level item that's being read began.
   while parser.reader.next() is some(token) {
     decreases parser.reader.unread_size()
 
+    if parser.open.is_empty() { start = next_place(parser.fragment) }
+    is_markup = token is not :text(_) | :space(_)
     match token {
       :start(tag) => parser.start(tag)
       :end(spelling) => parser.end(spelling)
@@ -55,10 +69,24 @@ fn read_fragment(reader: Reader, keeps_outer_space: Bool) -> Fragment fails Refu
       }
       :comment_or_instruction(markup) => parser.fragment.tail.add(markup)
     }
+
+    if is_markup and parser.open.is_empty() {
+      parser.fragment.children.push(Child { start, end: next_place(parser.fragment) })
+    }
   }
 
   if not parser.open.is_empty() { fail parser.reader.malformed(:unclosed_element) }
   parser.fragment
+}
+
+fn next_place(fragment: Fragment) -> Place {
+  Place { piece: fragment.pieces.size, at: fragment.tail.size }
+}
+
+pub fn kind_of(fragment: Fragment) -> Kind {
+  if fragment.has_outer_text { return :text }
+  if not fragment.children.is_empty() { return :children }
+  if fragment.tail.is_empty() { :empty } else { :text }
 }
 
 pub fn add_fragment(edit out: Text, fragment: Fragment, scope: Scope) {
@@ -66,12 +94,46 @@ pub fn add_fragment(edit out: Text, fragment: Fragment, scope: Scope) {
 
   for Piece { markup, binding } in fragment.pieces {
     out.add(markup)
-    if scope.resolve(binding.prefix) != binding.uri {
-      add_declaration(edit out, binding.prefix, binding.uri)
-    }
+    add_if_lacking(edit out, binding, scope)
   }
 
   out.add(fragment.tail)
+}
+
+// Gives each top-level child its own line, and leaves out whatever is beside them.
+pub fn add_children(
+  edit out: Text,
+  fragment: Fragment,
+  scope: Scope,
+  edit layout: Layout,
+  depth: Int,
+) {
+  for child in fragment.children {
+    layout.before_child(edit out, depth)
+    add_child(edit out, fragment, child, scope)
+    layout.after_child(edit out, depth)
+  }
+}
+
+fn add_child(edit out: Text, fragment: Fragment, child: Child, scope: Scope) {
+  var skipped = child.start.at
+  for Piece { markup, binding } in fragment.pieces[child.start.piece..child.end.piece] {
+    out.add(markup[skipped..])
+    add_if_lacking(edit out, binding, scope)
+    skipped = 0
+  }
+
+  out.add(markup_at(fragment, child.end.piece)[skipped..child.end.at])
+}
+
+fn markup_at(fragment: Fragment, piece: Size) -> Str {
+  if piece < fragment.pieces.size { fragment.pieces[piece].markup } else { fragment.tail }
+}
+
+fn add_if_lacking(edit out: Text, binding: Binding, scope: Scope) {
+  if scope.resolve(binding.prefix) != binding.uri {
+    add_declaration(edit out, binding.prefix, binding.uri)
+  }
 }
 
 // A piece's declaration is left out exactly when its binding is already in scope.

@@ -32,8 +32,8 @@ pub fn Layout.keep_inline(edit self, depth: Int) {
   if @content is :undecided { @content = :inline_from(depth) }
 }
 
-// Begins the line of an element that's about to be started at this depth.
-pub fn Layout.before_start_tag(edit self, edit out: Text, depth: Int) {
+// Begins the line of an element, a comment or a processing instruction that comes at this depth.
+pub fn Layout.before_child(edit self, edit out: Text, depth: Int) {
   if @is_inline() { return }
   if depth > 0 { @add_line(edit out, depth) }
   @content = :undecided
@@ -44,8 +44,8 @@ pub fn Layout.before_end_tag(self, edit out: Text, depth: Int) {
   if @is_laid_out() { @add_line(edit out, depth - 1) }
 }
 
-// Returns to the content at this depth, once an element in it has been ended.
-pub fn Layout.after_element(edit self, edit out: Text, depth: Int) {
+// Returns to the content at this depth, once a child in it is complete.
+pub fn Layout.after_child(edit self, edit out: Text, depth: Int) {
   if @content is :inline_from(outermost) and outermost <= depth { return }
   if depth == 0 { out.push('\n') }
   @content = :laid_out
