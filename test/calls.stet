@@ -1,8 +1,9 @@
 // Compares the writer with a model that knows nothing of prefixes: it lists what the caller asked
 // for, and Expat has to read just that from the output. Fragments are spliced in at any point.
+// With an indent, the model lists the layout's whitespace too.
 
 import random { Rng }
-import xmlwriter { Fragment, Name, Namespace, Writer }
+import xmlwriter { Fragment, Indent, Name, Namespace, Writer, xml_namespace }
 import ./support/content { any_content }
 import ./support/expat
 
@@ -31,6 +32,8 @@ type Call =
   | declare(Namespace)
   | text(Text)
   | splice(Sample)
+  | keep_inline
+  | space(Text, Text)  // xml:space, given as some text and then a name in no namespace.
   | end
 
 fn any_namespace(edit rng: Rng) -> Namespace {
@@ -56,6 +59,14 @@ fn any_call(edit rng: Rng, samples: [Sample]) -> Call {
   }
 }
 
+fn any_layout_call(edit rng: Rng) -> Call {
+  match rng.below(4) {
+    0 => :space("pre", "serve")
+    1 => :space("", "default")
+    else => :keep_inline
+  }
+}
+
 fn make(edit writer: Writer, call: Call) -> Bool {
   {
     match call {
@@ -69,6 +80,9 @@ fn make(edit writer: Writer, call: Call) -> Bool {
       :declare(namespace) => writer.declare(namespace)
       :text(text) => writer.text(text)
       :splice(sample) => writer.splice(Fragment.parse(sample.xml))
+      :keep_inline => writer.keep_inline()
+      :space(text, local) =>
+        writer.mixed_attribute(xml_namespace.name("space"), [:text(text), :name(Name(local))])
       :end => writer.end()
     }
   } catch _ {
@@ -78,7 +92,11 @@ fn make(edit writer: Writer, call: Call) -> Bool {
   true
 }
 
+type Content = undecided | inline | laid_out
+
 type Model {
+  indent: Indent?,
+  open: List<Content> = [],
   events: List<Text> = [],
   depth: Int = 0,
   has_root: Bool = false,
@@ -95,12 +113,14 @@ fn is_legal(text: Str) -> Bool { not text.contains("\u{b}") }
 
 // Returns whether the call should be accepted.
 fn Model.make(edit self, call: Call) -> Bool {
-  decreases Int(call is :element(_, _) | :name_value(_, _) | :path_value(_, _))
+  decreases Int(call is not :start(_) | :attribute(_, _) | :text(_) | :end)
 
   match call {
     :start(name) => {
       if not is_valid(name) or (@depth == 0 and @has_root) { return false }
       @has_root = true
+      @begin_child()
+      @open.push(if @is_inline() { :inline } else { :undecided })
       @events.push("start {full(name)}")
       @depth += 1
       @attributes = List<Text>()
@@ -111,15 +131,18 @@ fn Model.make(edit self, call: Call) -> Bool {
       if full(name) == `{}xmlns` or seen.has(full(name)) { return false }
       seen.push(full(name))
       @events.push("attribute {full(name)} {value}")
+      if full(name) == full(xml_namespace.name("space")) and value == "preserve" { @make_inline() }
     }
     :text(text) => {
       if @depth == 0 { return text.chars.all(c => c is ' ' | '\t' | '\r' | '\n') }
-      if not is_legal(text) { return false }
+      if not is_legal(text) or @open.last() == :laid_out { return false }
+      @make_inline()
       for c in text.chars { @events.push("text {c}") }
       @attributes = none
     }
     :end => {
       if @depth == 0 { return false }
+      if @open.pop() == :laid_out { @begin_line() }
       @events.push("end")
       @depth -= 1
       @attributes = none
@@ -131,9 +154,20 @@ fn Model.make(edit self, call: Call) -> Bool {
     :path_value(name, value) =>
       return is_valid(value) and @make(:attribute(name, "path({full(value)})"))
     :declare(namespace) => return @attributes is not none and not bad_namespaces.has(namespace)
+    :space(text, local) => return @make(:attribute(xml_namespace.name("space"), text + local))
+    :keep_inline => {
+      if @attributes is none { return false }
+      @make_inline()
+    }
     :splice(sample) => {
       var after = copy self
+      if @depth > 0 and counts_as_text(sample) and not after.make(:text("")) { return false }
       for event in sample.events {
+        if after.depth == @depth and not after.is_inline() {
+          if is_whitespace(event) { continue }
+          after.begin_child()
+        }
+
         if not after.splice_event(event) { return false }
       }
 
@@ -144,9 +178,37 @@ fn Model.make(edit self, call: Call) -> Bool {
   true
 }
 
+fn Model.is_inline(self) -> Bool { @indent is none or @open.has(:inline) }
+
+fn Model.make_inline(edit self) { @open[@open.size - 1] = :inline }
+
+fn Model.begin_child(edit self) {
+  if @is_inline() or @open.is_empty() { return }
+  @open[@open.size - 1] = :laid_out
+  @begin_line()
+}
+
+fn Model.begin_line(edit self) {
+  indent = @indent else panic("only an indented document is laid out")
+  for c in "\n{indent.repeat(@open.size)}".chars { @events.push("text {c}") }
+}
+
+// No sample has a blank reference at its top level without other text, so such whitespace is plain.
+fn is_whitespace(event: Str) -> Bool { event is "text  " | "text \t" | "text \n" }
+
+fn counts_as_text(sample: Sample) -> Bool {
+  var depth = 0
+  for event in sample.events {
+    if depth == 0 and event.starts_with("text ") and not is_whitespace(event) { return true }
+    depth += Int(event.starts_with("start ")) - Int(event == "end")
+  }
+
+  not sample.events.is_empty() and sample.events.all(is_whitespace)
+}
+
 // Returns whether a fragment may have this event here.
 fn Model.splice_event(edit self, event: Str) -> Bool {
-  if @depth == 0 and event.starts_with("text ") { return event is "text  " | "text \t" | "text \n" }
+  if @depth == 0 and event.starts_with("text ") { return is_whitespace(event) }
   if event.starts_with("start ") {
     if @depth == 0 and @has_root { return false }
     @has_root = true
@@ -158,30 +220,40 @@ fn Model.splice_event(edit self, event: Str) -> Bool {
   true
 }
 
-// Makes random calls, and returns the document with the events that it should have.
-fn write_document(seed: Int, samples: [Sample]) -> (Text, List<Text>) {
+// A document, the events that it should have, and what its accepted calls give without an indent.
+data Written { xml: Text, events: List<Text>, unindented: Text }
+
+// Makes random calls.
+fn write_document(seed: Int, samples: [Sample], indent: Indent?) -> Written {
   var rng = random.new(seed), calls = List<Call>()
 
   // Without this, too many documents would be over with their first element or fragment.
   if rng.below(2) == 0 { calls.push(:start(any_namespace(edit rng).name("x"))) }
-  for _ in 0..rng.below(60) { calls.push(any_call(edit rng, samples)) }
+  for _ in 0..rng.below(60) {
+    if indent is not none and rng.below(12) == 0 { calls.push(any_layout_call(edit rng)) }
+    calls.push(any_call(edit rng, samples))
+  }
 
   // Whatever came before, these leave a root that has been ended.
   calls.push(:start(Name("x")))
   calls.grow_by(calls.size, :end)
 
   // The second writer isn't drained until the end, and never sees a call that's refused.
-  var writer = Writer(), undisturbed = Writer(), model = Model {}, xml = ""
+  var writer = Writer(indent: indent), undisturbed = Writer(indent: indent), unindented = Writer()
+  var model = Model { indent }, xml = ""
   for call in calls {
     is_accepted = model.make(call)
     if make(edit writer, call) != is_accepted { panic("seed {seed}: wrong verdict on {call}") }
-    if is_accepted { _ = make(edit undisturbed, call) }
+    if is_accepted and not (make(edit undisturbed, call) and make(edit unindented, call)) {
+      panic("seed {seed}: another writer refused {call}")
+    }
+
     if rng.below(3) == 0 { xml += writer.drain() }
   }
 
   xml += writer.finish()
   if xml != undisturbed.finish() { panic("seed {seed}: a drain or a refusal changed {xml}") }
-  (xml, model.events)
+  Written { xml, events: model.events, unindented: unindented.finish() }
 }
 
 // Returns the well-formed ones, but for those with a value whose prefix they never declare, which
@@ -198,17 +270,51 @@ fn samples_of(fragments: [Text]) -> List<Sample> {
   samples
 }
 
+// Returns the text that's directly inside each element, in the order that they end. A form feed,
+// which is blank but can't be in a document, stands for each piece of markup in it.
+fn texts_of(events: [Text]) -> List<Text> {
+  var open: List<Text> = [""], ended = List<Text>()
+  for event in events {
+    open[open.size - 1].add(event.strip_prefix("text ") else "\u{c}")
+    if event.starts_with("start ") { open.push("") }
+    if event == "end" { ended.push(open.pop() else panic("Expat's events nest")) }
+  }
+
+  ended
+}
+
+fn without_whitespace(text: Str) -> Text { text.words().list().join("") }
+
+// This knows nothing of the layout's rules: all that may differ is whitespace, and only in an
+// element that has no other text.
+fn check_data(written: [Written]) {
+  for at, parsed in expat.parse_all(written.map(document => document.unindented)) {
+    Written { xml, events, unindented } = written[at]
+    plain = texts_of(parsed else panic("{unindented} is malformed"))
+    if without_whitespace(xml) != without_whitespace(unindented) {
+      panic("{xml} has other markup than {unindented}")
+    }
+
+    for element, text in texts_of(events) {
+      if text != plain[element] and not (text + plain[element]).is_blank() {
+        panic("{xml} has other text than {unindented}")
+      }
+    }
+  }
+}
+
 // Returns the documents, once each has read back as it was written.
-fn check_documents(first_seed: Int, samples: [Sample]) -> List<Text> {
-  written = List.filled_by(5000, at => write_document(first_seed + at, samples))
-  documents = written.map(((xml, _)) => xml)
+fn check_documents(first_seed: Int, samples: [Sample], indent: Indent? = none) -> List<Text> {
+  written = List.filled_by(5000, at => write_document(first_seed + at, samples, indent))
+  documents = written.map(document => document.xml)
   parsed = expat.parse_all(documents)
-  for at, (xml, events) in written {
+  for at, Written { xml, events, .. } in written {
     if parsed[at] != events {
       panic("seed {first_seed + at}: {xml} doesn't read back as {events}")
     }
   }
 
+  if indent is not none { check_data(written) }
   documents
 }
 
@@ -218,9 +324,19 @@ fn main() {
   // Other writers' documents use the prefixes that this one invents, for other namespaces.
   var rng = random.new(1), fragments = plain[..500] + [""]
   for _ in 0..3000 { fragments.push(any_content(edit rng)) }
-  samples = samples_of(fragments)
+  var samples = samples_of(fragments)
   if samples.size < 1000 { panic("only {samples.size} fragments can be spliced") }
   spliced = check_documents(plain.size, samples)
 
-  Console.print("{plain.size + spliced.size} documents read back as they were written")
+  // There are few kinds of these, so they're repeated until they come up often.
+  few = samples_of(["", " ", "<!--c--> <?t d?>\n", "\t<a> <b/></a><c/>"])
+  for _ in 0..samples.size / 10 { samples.extend(few) }
+  indented = check_documents(10_000, [], "  ") + check_documents(15_000, samples, "\t")
+  nested = indented.count(xml => xml.contains("\n    <") or xml.contains("\n\t\t<"))
+  if nested < 1000 {
+    panic("only {nested} documents are laid out two levels deep")
+  }
+
+  count = plain.size + spliced.size + indented.size
+  Console.print("{count} documents read back as they were written")
 }

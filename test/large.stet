@@ -49,6 +49,42 @@ fn huge_namespace() {
   check_splice("<a xmlns:p=\"{"u".repeat(10 * count)}\">{`<b p:c=""/>`.repeat(count)}</a>")
 }
 
+// Each line is as long as its depth, so this writes 800 MB.
+fn deep_and_laid_out() {
+  depth = count / 10
+  var writer = Writer(indent: "  "), size = 0
+  for at in 0..2 * depth {
+    if at < depth { writer.start(Name("a")) } else { writer.end() }
+    size += writer.drain().size
+  }
+
+  // The innermost element is <a/>, and each of the others has two lines.
+  expected = 2 * (depth - 1) * (depth - 1) + 9 * (depth - 1) + 5
+  if size != expected { panic("wrote {size} bytes, and not {expected}") }
+}
+
+fn deep_and_inline() {
+  var writer = Writer(indent: "  ")
+  for _ in 0..count {
+    writer.start(Name("a"))
+    writer.keep_inline()
+  }
+
+  writer.text("")
+  for _ in 0..count { writer.end() }
+  if writer.finish() != "{"<a>".repeat(count)}{"</a>".repeat(count)}\n" { panic("it was laid out") }
+}
+
+fn long_and_laid_out() {
+  var writer = Writer(indent: "\t")
+  writer.start(Name("a"))
+  for _ in 0..count { writer.element(Name("b"), "c") }
+  writer.splice(Fragment.parse("<d/> ".repeat(count) + "<!--e-->".repeat(count)))
+  writer.end()
+  lines = ["<b>c</b>", "<d/>", "<!--e-->"].map(child => "\n\t{child}".repeat(count))
+  if writer.finish() != "<a>{lines.join("")}\n</a>\n" { panic("a child is out of line") }
+}
+
 // A document that's spliced in as the root has to come out as it went in.
 fn check_splice(xml: Str) {
   var writer = Writer()
@@ -68,4 +104,7 @@ fn main() {
   timed("wide", () => wide())
   timed("much text", () => much_text())
   timed("huge namespace", () => huge_namespace())
+  timed("deep and laid out", () => deep_and_laid_out())
+  timed("deep and inline", () => deep_and_inline())
+  timed("long and laid out", () => long_and_laid_out())
 }
