@@ -8,7 +8,7 @@ pub module
 part core/writer_terms
 
 import ./core/fragment as fragments
-import ./core/layout { Layout }
+import ./core/layout { Layout, line }
 import ./core/names { is_valid, is_valid_namespace, is_valid_value }
 import ./core/refusal { check_characters }
 import ./core/scope { Scope }
@@ -60,12 +60,26 @@ pub type Writer {
     if old @has_root { @has_root }
   }
 
+  // The layout describes the elements that are open, and one with no content isn't laid out.
+  claim @layout.is_inline() == @layout.is_inline_at(@depth())
+  claim @pending is none or not @layout.is_laid_out()
+
+  // An element that's inline or laid out stays so. Text makes it the one, and a line break is only
+  // added to the other, so the layout never becomes part of any text.
+  claim every pub method {
+    @layout.indent == old @layout.indent and every depth in 1..=min(@depth(), (old self).depth()) {
+      (if (old self).is_inline_at(depth) { @is_inline_at(depth) })
+        and (if (old self).is_laid_out_at(depth) { @is_laid_out_at(depth) })
+    }
+  }
+
 // The output is UTF-8, which doesn't need an <?xml … ?> declaration, though some readers want one.
 //
 // With an indent, each child of an element gets its own line, unless the element is inline, as it
 // is if it begins with text. `Indent.of(text)` checks an indent that comes from outside.
 pub fn Writer.new(xml_declaration: Bool = false, indent: Indent? = none) -> Writer {
   claim result.depth() == 0 and not result.has_root
+  claim result.layout.indent == (indent else "") and result.has_indent() == (indent is not none)
 
   Writer {
     output: if xml_declaration { "<?xml version=\"1.0\" encoding=\"UTF-8\"?>\n" } else { "" },
@@ -80,7 +94,14 @@ pub fn Writer.depth(self) -> Int { @open.size + Int(@pending is not none) }
 pub fn Writer.start(edit self, take name: Name) fails Refusal {
   claim fails == ((old self).is_complete() or not is_valid(old name))
   claim if succeeds { @has_root and @depth() == (old self).depth() + 1 }
-  claim if succeeds { @output == (old self).output_before_content() }
+  claim if succeeds {
+    @output == (old self).output_before_content() + (old self).line_before_child()
+  }
+
+  claim if succeeds {
+    @has_taken_child(old self) and @is_inline_at(@depth()) == (old self).is_inline()
+  }
+
   claim if succeeds { @pending is some(tag) and tag.has_only(old name) }
 
   if @has_root and @depth() == 0 { fail :second_root }
@@ -141,6 +162,10 @@ pub fn Writer.declare(edit self, take namespace: Namespace) fails Refusal {
 // Has the element that was just started written as it would be without an indent, along with all
 // that's inside it. Use this for prose that begins with markup, and for content to be signed.
 pub fn Writer.keep_inline(edit self) fails Refusal {
+  claim succeeds == (old @pending is not none)
+  claim identical(self, Writer { ..old self, layout: @layout })
+  claim if succeeds { @is_inline_at(@depth()) }
+
   if @pending is none { fail :no_start_tag }
   @layout.keep_inline(@depth())
 }
@@ -154,8 +179,14 @@ pub fn Writer.element(edit self, take name: Name, text: Str) fails Refusal {
 
   claim if succeeds {
     markup = element_markup(Tag(old name), text, (old self).content_scope())
-    @output == (old self).output_before_content() + markup
+    @output
+      == (old self).output_before_content()
+        + (old self).line_before_child()
+        + markup
+        + @line_after_root()
   }
+
+  claim if succeeds { @has_taken_child(old self) }
 
   check_characters(text)  // Once the element has been started, it's too late to refuse.
   @start(name)
@@ -172,7 +203,16 @@ pub fn Writer.element(edit self, take name: Name, text: Str) fails Refusal {
 // Writes text, escaped. Outside the root it can only be whitespace, and an element that's already
 // laid out can't take any.
 pub fn Writer.text(edit self, text: Str) fails Refusal {
-  claim succeeds == if (old self).depth() > 0 { not has_forbidden(text) } else { is_blank(text) }
+  spec can_take_text = not (old self).is_laid_out()
+
+  claim succeeds
+    == if (old self).depth() > 0 {
+      can_take_text and not has_forbidden(text)
+    } else {
+      is_blank(text)
+    }
+
+  claim if succeeds and @depth() > 0 { @is_inline_at(@depth()) }
   claim if has_forbidden(text) { fails }
   claim @has_root == old @has_root
   claim if succeeds {
@@ -200,10 +240,31 @@ pub fn Writer.text(edit self, text: Str) fails Refusal {
 pub fn Writer.splice(edit self, fragment: Fragment) fails Refusal {
   spec has_second_root = Int(old @has_root) + fragment.root_count > 1
 
-  claim fails == ((old self).depth() == 0 and (has_second_root or fragment.has_outer_text))
+  claim fails
+    == if (old self).depth() == 0 {
+      has_second_root or fragment.has_outer_text
+    } else {
+      fragments.kind_of(fragment) is :text and (old self).is_laid_out()
+    }
+
   claim if succeeds { @has_root == (old @has_root or fragment.root_count > 0) }
   claim if succeeds {
-    @output == (old self).output_before_content() + fragments.markup_of(fragment, @scope)
+    @output
+      == (old self).output_before_content()
+        + if fragments.kind_of(fragment) is :children and not (old self).is_inline() {
+          fragments.lines_of(fragment, @scope, @layout.indent, @depth())
+        } else {
+          fragments.markup_of(fragment, @scope)
+        }
+  }
+
+  claim if succeeds and @depth() > 0 {
+    match fragments.kind_of(fragment) {
+      :empty =>
+        @is_inline() == (old self).is_inline() and @is_laid_out() == (old self).is_laid_out()
+      :children => @has_taken_child(old self)
+      :text => @is_inline_at(@depth())
+    }
   }
 
   claim if succeeds { @depth() == (old self).depth() and @pending is none }
@@ -232,11 +293,12 @@ pub fn Writer.end(edit self) fails Refusal {
   claim @has_root == old @has_root
   claim if succeeds { @depth() == (old self).depth() - 1 and @pending is none }
   claim if succeeds {
-    @output
-      == old @output + match old @pending {
-        some(tag) => start_tag(tag, old @scope) + "/>"
-        none => "</" + (old @open)[@open.size].spelling + ">"
-      }
+    markup = match old @pending {
+      some(tag) => start_tag(tag, old @scope) + "/>"
+      none => "</" + (old @open)[@open.size].spelling + ">"
+    }
+
+    @output == old @output + (old self).line_before_end_tag() + markup + @line_after_root()
   }
 
   if @pending.take() is some(pending) {
@@ -274,6 +336,8 @@ pub fn Writer.finish(edit self) -> Text fails Refusal {
 
 // Readies the innermost element for text, which makes it inline.
 fn Writer.begin_text(edit self) fails Refusal {
+  proved require @depth() > 0
+
   if @layout.is_laid_out() { fail :text_in_laid_out_element }
   @layout.keep_inline(@depth())
   @close_start_tag()

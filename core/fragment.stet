@@ -3,7 +3,7 @@
 // A fragment keeps its own prefixes, and hides the document's where they clash. Renaming them isn't
 // safe, since only its schema could say which values hold names.
 
-import ./layout { Layout }
+import ./layout { Layout, line }
 import ./names { xml_uri, xmlns_uri }
 import ./refusal { Refusal }
 import ./scope { Binding, Scope }
@@ -108,7 +108,19 @@ pub fn add_children(
   edit layout: Layout,
   depth: Int,
 ) {
-  for child in fragment.children {
+  proved require depth >= 0 and not layout.is_inline() and kind_of(fragment) is :children
+
+  claim out == old out + lines_of(fragment, scope, layout.indent, depth)
+  claim layout.is_laid_out() and layout.indent == old layout.indent
+
+  for at, child in fragment.children {
+    invariant not layout.is_inline() and layout.indent == old layout.indent
+    invariant at == 0 or layout.is_laid_out()
+    invariant out
+      == old out + fragment.children[..at].flat_map(
+        each => child_line(fragment, each, scope, old layout.indent, depth)
+      )
+
     layout.before_child(edit out, depth)
     add_child(edit out, fragment, child, scope)
     layout.after_child(edit out, depth)
@@ -116,8 +128,15 @@ pub fn add_children(
 }
 
 fn add_child(edit out: Text, fragment: Fragment, child: Child, scope: Scope) {
+  claim out == old out + child_markup(fragment, child, scope)
+
+  spec before = markup_before(fragment, child.start, scope)
   var skipped = child.start.at
-  for Piece { markup, binding } in fragment.pieces[child.start.piece..child.end.piece] {
+  for at, Piece { markup, binding } in fragment.pieces[child.start.piece..child.end.piece] {
+    invariant out.bytes.starts_with(old out)
+    invariant before + out.bytes[(old out).size..]
+      == markup_before(fragment, Place { piece: child.start.piece + at, at: skipped }, scope)
+
     out.add(markup[skipped..])
     add_if_lacking(edit out, binding, scope)
     skipped = 0
@@ -144,6 +163,34 @@ pub spec fn markup_of(fragment: Fragment, scope: Scope) -> [u8] {
 spec fn piece_markup(piece: Piece, scope: Scope) -> [u8] {
   Binding { prefix, uri } = piece.binding
   piece.markup + if scope.resolve(prefix) == uri { "" } else { syntax.declaration(prefix, uri) }
+}
+
+// Inside the root a child's line begins before it, and outside, it ends after it.
+pub spec fn lines_of(fragment: Fragment, scope: Scope, indent: [u8], depth: Int) -> [u8] {
+  fragment.children.flat_map(child => child_line(fragment, child, scope, indent, depth))
+}
+
+spec fn child_line(
+  fragment: Fragment,
+  child: Child,
+  scope: Scope,
+  indent: [u8],
+  depth: Int,
+) -> [u8] {
+  markup = child_markup(fragment, child, scope)
+  if depth > 0 { line(indent, depth) + markup } else { markup + "\n" }
+}
+
+// A child is a stretch of what's written without an indent.
+spec fn child_markup(fragment: Fragment, child: Child, scope: Scope) -> [u8] {
+  before = markup_before(fragment, child.start, scope)
+  through = markup_before(fragment, child.end, scope)
+  through[min(before.size, through.size)..]
+}
+
+spec fn markup_before(fragment: Fragment, place: Place, scope: Scope) -> [u8] {
+  fragment.pieces.first_items(place.piece).flat_map(piece => piece_markup(piece, scope))
+    + markup_at(fragment, place.piece).bytes.first_items(place.at)
 }
 
 data OpenElement { spelling: Text, declared: List<Text> }

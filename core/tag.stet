@@ -94,9 +94,13 @@ pub fn Tag.write(self, edit scope: Scope, edit out: Text) -> Element {
 // Whether the tag is written with xml:space="preserve". This needs the scope inside its element,
 // since the value may hold a name, which is only spelled that way if it gets no prefix.
 pub fn Tag.preserves_space(self, scope: Scope) -> Bool {
+  claim result == @has_space_preserve(scope)
+
   attribute = @attributes.get((xml_uri, "space")) else return false
   var value = ""
-  for part in attribute.value {
+  for at, part in attribute.value {
+    invariant value == value_text(scope, attribute.value[..at])
+
     match part {
       :text(text) => value.add(text)
       :name(name) | :path_name(name) => add_name(edit value, scope, name, part is :name(_))

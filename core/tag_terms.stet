@@ -96,6 +96,17 @@ spec fn value_text(scope: Scope, value: [Part]) -> [u8] {
   value.flat_map(part => if part is :text(text) { text.bytes } else { part_markup(scope, part) })
 }
 
+// Whether a parser finds xml:space="preserve" in the tag's markup (XML 1.0, section 2.10).
+pub spec fn Tag.has_space_preserve(self, scope: Scope) -> Bool {
+  opaque
+
+  any _, attribute in @attributes {
+    attribute.name.namespace.uri == "http://www.w3.org/XML/1998/namespace"
+      and attribute.name.local == "space"
+      and value_text(scope, attribute.value) == "preserve"
+  }
+}
+
 spec fn is_used(used: [Use], name: Name, follows_default: Bool) -> Bool {
   any use in used {
     use.namespace.uri == name.namespace.uri and use.follows_default == follows_default

@@ -66,3 +66,47 @@ spec fn Writer.adds_attribute(self, before: Writer, name: Name, value: [Part]) -
     and before.pending is some(earlier)
     and tag.adds_attribute(earlier, name, value)
 }
+
+spec fn Writer.has_indent(self) -> Bool { not @layout.indent.is_empty() }
+
+// Whether the open element at this depth is inline. The root's depth is 1.
+internal spec fn Writer.is_inline_at(self, depth: Int) -> Bool { @layout.is_inline_at(depth) }
+
+// Any element but the innermost has a child, so it's laid out unless it's inline.
+spec fn Writer.is_laid_out_at(self, depth: Int) -> Bool {
+  depth > 0 and not @is_inline_at(depth) and (depth < @depth() or @layout.is_laid_out())
+}
+
+// Whether the innermost element has been laid out, so that it can't take text.
+internal spec fn Writer.is_laid_out(self) -> Bool { @is_laid_out_at(@depth()) }
+
+// Whether a child that came now would be inline. A start tag's xml:space counts once it's closed.
+spec fn Writer.is_inline(self) -> Bool {
+  @is_inline_at(@depth()) or (@pending is some(tag) and tag.has_space_preserve(@content_scope()))
+}
+
+spec fn Writer.line_before_child(self) -> [u8] {
+  if @depth() == 0 or @is_inline() { "" } else { line(@layout.indent, @depth()) }
+}
+
+spec fn Writer.line_before_end_tag(self) -> [u8] {
+  if @is_laid_out() { line(@layout.indent, @depth() - 1) } else { "" }
+}
+
+spec fn Writer.line_after_root(self) -> [u8] {
+  if @depth() == 0 and @has_indent() { "\n" } else { "" }
+}
+
+// Whether the element that was the innermost is now inline or laid out, as a child should make it.
+spec fn Writer.has_taken_child(self, before: Writer) -> Bool {
+  depth = before.depth()
+  depth == 0 or if before.is_inline() { @is_inline_at(depth) } else { @is_laid_out_at(depth) }
+}
+
+// Whether the other writer has no indent, and is at the same place in the same document.
+internal spec fn Writer.is_twin_of(self, plain: Writer) -> Bool {
+  not plain.has_indent()
+    and identical(plain, Writer { ..self, output: plain.output, layout: plain.layout })
+}
+
+internal spec fn Writer.has_output_of(self, other: Writer) -> Bool { @output == other.output }
