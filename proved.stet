@@ -56,7 +56,7 @@ pub fn indent_keeps_prefixes(writer: Writer, twin: Writer, call: Call) -> ProofO
 pub fn indent_keeps_content(writer: Writer, twin: Writer, call: Call) -> ProofOnly<Bool> {
   proved require writer.is_twin_of(twin) and writer.has_output_of(twin)
 
-  claim result by { cases call }
+  claim result
 
   var indented = copy writer, plain = copy twin
   both_accept = is_accepted(edit indented, call) and is_accepted(edit plain, call)

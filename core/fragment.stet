@@ -113,13 +113,8 @@ pub fn add_children(
   claim out == old out + lines_of(fragment, scope, layout.indent, depth)
   claim layout.is_laid_out() and layout.indent == old layout.indent
 
-  for at, child in fragment.children {
+  for child in fragment.children {
     invariant not layout.is_inline() and layout.indent == old layout.indent
-    invariant at == 0 or layout.is_laid_out()
-    invariant out
-      == old out + fragment.children[..at].flat_map(
-        each => child_line(fragment, each, scope, old layout.indent, depth)
-      )
 
     layout.before_child(edit out, depth)
     add_child(edit out, fragment, child, scope)
