@@ -344,8 +344,9 @@ fn Writer.begin_text(edit self) fails Refusal {
 }
 
 fn Writer.close_start_tag(edit self) {
-  pending = @pending.take() else return
+  pending = @pending else return  // A tag is large, so it's written from where it is.
   @open.push(pending.write(edit @scope, edit @output))
   @output.push('>')
   if not @layout.is_inline() and pending.preserves_space(@scope) { @layout.keep_inline(@open.size) }
+  @pending = none
 }

@@ -168,7 +168,9 @@ fn Reader.through(edit self, closer: Str, flaw: Flaw) -> Str fails Refusal {
   found
 }
 
-fn with_line_feeds(raw: Str) -> Text { raw.replace("\r\n", "\n").replace("\r", "\n") }
+fn with_line_feeds(raw: Str) -> Text {
+  if raw.has('\r') { raw.replace("\r\n", "\n").replace("\r", "\n") } else { raw }
+}
 
 // Replaces each reference by its character.
 fn decoded(raw: Str) -> Text? {
