@@ -1,4 +1,6 @@
 // Laws about several calls. This file is only here for its proofs, and users can't import it.
+//
+// Each is proved for one kind of call at a time, since a search over them all takes far longer.
 
 import ./core/fragment { kind_of }
 import ./xmlwriter { Fragment, Name, Namespace, Part, Refusal, Writer }
@@ -18,7 +20,7 @@ pub type Call =
 // A drain before a call changes neither whether it's accepted, nor the output, nor the writer
 // that's left. So the chunks add up to the same document, wherever the drains are.
 pub fn drain_then_call(writer: Writer, call: Call) -> ProofOnly<Bool> {
-  claim result
+  claim result by { cases call }
 
   var drained = copy writer, undrained = copy writer
   early = drained.drain()
@@ -32,7 +34,7 @@ pub fn drain_then_call(writer: Writer, call: Call) -> ProofOnly<Bool> {
 pub fn indent_refuses_only_text(writer: Writer, twin: Writer, call: Call) -> ProofOnly<Bool> {
   proved require writer.is_twin_of(twin)
 
-  claim result
+  claim result by { cases call }
 
   var indented = copy writer, plain = copy twin
   with_indent = is_accepted(edit indented, call)
@@ -45,7 +47,7 @@ pub fn indent_refuses_only_text(writer: Writer, twin: Writer, call: Call) -> Pro
 pub fn indent_keeps_prefixes(writer: Writer, twin: Writer, call: Call) -> ProofOnly<Bool> {
   proved require writer.is_twin_of(twin)
 
-  claim result
+  claim result by { cases call }
 
   var indented = copy writer, plain = copy twin
   both_accept = is_accepted(edit indented, call) and is_accepted(edit plain, call)
@@ -56,7 +58,7 @@ pub fn indent_keeps_prefixes(writer: Writer, twin: Writer, call: Call) -> ProofO
 pub fn indent_keeps_content(writer: Writer, twin: Writer, call: Call) -> ProofOnly<Bool> {
   proved require writer.is_twin_of(twin) and writer.has_output_of(twin)
 
-  claim result
+  claim result by { cases call }
 
   var indented = copy writer, plain = copy twin
   both_accept = is_accepted(edit indented, call) and is_accepted(edit plain, call)
