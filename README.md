@@ -31,19 +31,64 @@ demo/main.stet drains a document as it goes. `stet build demo/main.stet` builds 
 
 | Call | What it does |
 |-|-|
-| `Writer()` | Begins a document. `Writer(xml_declaration: true)` begins it with `<?xml … ?>`. |
+| `Writer()` | Begins a document. `Writer(xml_declaration: true)` begins it with `<?xml … ?>`, and `Writer(indent: "  ")` indents it. |
 | `start(name)`, `end()` | Start and end an element. `depth()` counts those that are open. |
-| `attribute(name, value)` | Adds an attribute. This and the next three come before the element's content. |
+| `attribute(name, value)` | Adds an attribute. This and the next four come before the element's content. |
 | `name_attribute(name, value)` | Adds one whose value is a Name, as with xsi:type. |
 | `mixed_attribute(name, parts)` | Adds one that's made of `:text(…)`, `:name(…)` and `:path_name(…)` parts, with nothing put between them. A path name never relies on the default namespace, which XPath 1.0 ignores. |
 | `declare(namespace)` | Declares a namespace here, so that the children needn't each do so. |
-| `text(text)` | Writes escaped text. Nothing is ever indented for you. |
+| `keep_inline()` | Keeps the element, and all that's inside it, from being indented. |
+| `text(text)` | Writes escaped text. |
 | `element(name, text)` | Writes a whole element that holds only text. |
 | `splice(fragment)` | Writes a `Fragment.parse(xml)`, which can be used many times. |
 | `drain()` | Removes and returns the output so far, but for a start tag that can still take attributes. |
 | `finish()` | Drains the rest, and fails unless the root has been ended. |
 
-A call fails with a `Refusal` for a forbidden character, an invalid or reserved name, a duplicate attribute, a second root, a malformed fragment, or for being out of order. It then changes nothing, and you can carry on.
+A call fails with a `Refusal` for a forbidden character, an invalid or reserved name, a duplicate attribute, a second root, a malformed fragment, text in an element that's laid out, or for being out of order. It then changes nothing, and you can carry on.
+
+XML 1.0's fifth edition says which names are allowed, and some older parsers can't read them all. Expat, and so Python, refuses `ș`, for instance.
+
+## Indenting
+```stet
+import local/xmlwriter { Name, Writer }
+
+fn main() {
+  var writer = Writer(indent: "  ")
+  writer.start(Name("order"))
+  writer.start(Name("lines"))
+  writer.element(Name("item"), "Fish & chips")
+  writer.end()
+
+  writer.start(Name("note"))
+  writer.keep_inline()  // This prose begins with markup, so it would be taken for data.
+  writer.element(Name("b"), "No")
+  writer.text(" vinegar, please.")
+  writer.end()
+
+  writer.end()
+  Console.print(writer.finish())
+}
+```
+```xml
+<order>
+  <lines>
+    <item>Fish &amp; chips</item>
+  </lines>
+  <note><b>No</b> vinegar, please.</note>
+</order>
+```
+
+An indent is one or more spaces or tabs. Any other literal doesn't compile, and any other text panics, so check one from outside with `Indent.of(text) else …`.
+
+An element is *inline*, and written just as without an indent, if:
+- its first content is text, even empty or blank text;
+- it has xml:space="preserve";
+- you call `keep_inline()`, as you should for prose that begins with markup, and for content to be signed; or
+- it's inside an inline element.
+
+Any other element is *laid out* from its first child on: each element, comment and processing instruction directly inside it begins a line, and so does its end tag. It then refuses text, even blank text, since the layout would become part of it. A line feed follows the root, and each comment or processing instruction outside it.
+
+Nothing is added or dropped inside a fragment's elements. A fragment with only plain whitespace beside its top-level children counts as those children, so unless it's in inline content, each gets a line and that whitespace is dropped. An empty fragment is neither text nor a child, and any other counts as text.
 
 ## Prefixes
 - A namespace that's in scope is reused, whatever you prefer. An attribute can't use the default namespace, so that may get a prefix too.
@@ -51,27 +96,31 @@ A call fails with a `Refusal` for a forbidden character, an invalid or reserved 
 - A name in no namespace gets `xmlns=""` where it needs it, even inside a value.
 
 ## Fragments
-A fragment is any well-formed mix of elements, text, comments and processing instructions, or a whole document without a DOCTYPE, such as another Writer's. It has to declare its own prefixes, and it keeps them, so the names in its values keep their meaning. Declarations that are already in scope are left out, and your default namespace doesn't leak in. Its exact bytes aren't kept: CDATA becomes escaped text, for instance. A document that begins with `<?xml … ?>` loses that, whatever it says, and the whitespace around its root. Any other whitespace is kept as text.
+A fragment is any well-formed mix of elements, text, comments and processing instructions, or a whole document without a DOCTYPE, such as another Writer's. It has to declare its own prefixes, and it keeps them, so the names in its values keep their meaning. Declarations that are already in scope are left out, and your default namespace doesn't leak in. Its exact bytes aren't kept: CDATA becomes escaped text, for instance. A document that begins with `<?xml … ?>` loses that, whatever it says, and the whitespace around its root. Any other whitespace is kept as text, unless it's beside children that are laid out. That includes the line feed that ends an indented document with no `<?xml … ?>`.
+
+A fragment inherits your document's xml:lang, xml:space and xml:base, and any prefix that only its values use and that it never declares. So an English fragment with no xml:lang is French inside `<a xml:lang="fr">`.
 
 ## What's proved
 These hold for calls that return. The claims take what XML allows from core/standard.stet, which restates the standards and shares nothing with the code.
 
-- **Refusals.** Each of the writer's calls refuses exactly what it should, and accepts all else: a forbidden character, an invalid or reserved name or namespace, a duplicate attribute, a second root, or a call that's out of order. A refused call leaves the writer exactly as it was.
+- **Refusals.** Each of the writer's calls refuses exactly what it should, and accepts all else: a forbidden character, an invalid or reserved name or namespace, a duplicate attribute, a second root, text in an element that's laid out, or a call that's out of order. A refused call leaves the writer exactly as it was, its layout included.
 - **Names.** Each element, attribute and name inside a value is written so that, cut at its colon and looked up among the declarations of its own tag and the open elements, it gives the namespace and the local name that you gave. No two attributes of a tag are spelled alike, and none is spelled as a declaration. An end tag is spelled as its start tag was.
 - **Declarations.** A tag declares only bindings that XML allows, none that's already in scope, and no prefix twice. Ending an element restores what every prefix means.
 - **Preferences.** A namespace that isn't in scope gets the prefix that you preferred, if that's free, and nothing ahead of it on the tag has the same namespace or wants the same prefix. Gathering a tag's preferences, in their order, is only tested.
-- **Text.** Each call adds exactly the markup for what you gave it. Escaped text, values and namespace names hold no markup, and read back exactly.
+- **Text.** Each call adds exactly the markup for what you gave it, and any line breaks and indents that are due. Escaped text, values and namespace names hold no markup, and read back exactly.
 - **Drains.** A drain returns the finished output, and makes no difference to what later calls accept or write. So the chunks add up to the same document (proved.stet).
+- **Indenting.** An element is inline or laid out just as described above, and never changes from one to the other. Text only goes into an inline element. An indent only adds whitespace, and only outside the root or directly inside a laid-out element. Compared with a writer that has none, it refuses nothing but text in a laid-out element, leaves the same prefixes in scope, and writes text and inline content alike (proved.stet).
 - **Fragments.** `Fragment.parse` always ends, and refuses a forbidden character. No reference is decoded to one.
 
 Where the proofs stop:
 - They cover one name, value or tag at a time. No proof parses a whole document.
 - Names, Declarations, Preferences and Text are about the writer's own calls, and not about what's inside a fragment. `splice` is proved to write what `Fragment.parse` prepared, and to leave out an optional declaration exactly when it's in scope. It trusts `parse` to have picked those declarations, counted the roots and noticed any text beside them.
-- They don't rule out a panic. A few guards and three explicit panics are checked at run time, on counters and on lookups that only a bug here could make fail.
+- With an indent, each of a fragment's children is proved to be written as a stretch of what would be written without one. That those stretches are its top-level children, and leave out only whitespace, is only tested. So is whether a fragment counts as children, as text or as empty.
+- They don't rule out a panic. A few guards and three explicit panics are checked at run time, on counters, lookups and places in a fragment that only a bug here could make fail.
 
 ## What's only tested
 - That a whole document is well-formed, including its `<?xml … ?>` declaration.
 - The rest of reading and rewriting a fragment: which ones are well-formed, that they keep their meaning, and that they repeat no binding.
 - When a wish to be the default namespace is granted, which prefix is invented, that `declare` brings its namespace into scope, and which `Refusal` a call fails with.
 
-The scripts in test/ have Expat, by way of Python 3, read back 10,000 random documents, half of them written with fragments among the calls, and judge 45,000 random fragments, 5,000 of them whole documents. They also write documents that are 200,000 elements long, 200,000 deep and 200,000 attributes wide, and check that 20,000 bindings in scope don't make an element slow to write.
+The scripts in test/ have Expat, by way of Python 3, read back 20,000 random documents, half of them written with fragments among the calls. Half of each kind are indented, and are also compared with what the same calls give without an indent. Expat also judges 45,000 random fragments, 5,000 of them whole documents. The scripts write documents that are 200,000 elements long, 200,000 deep (or 20,000 if they're laid out) and 200,000 attributes wide, and check that 20,000 bindings in scope don't make an element slow to write.
