@@ -190,6 +190,8 @@ pub fn Writer.element(edit self, take name: Name, text: Str) fails Refusal {
 
   check_characters(text)  // Once the element has been started, it's too late to refuse.
   @start(name)
+
+  // The steps follow the new tag through its text to its end, in the scope that it was started in.
   spec started = self
   spec tag = Tag(old name)
   prove identical(@pending, some(tag))
