@@ -1,10 +1,10 @@
 # Notes
 
 ## Open questions
-None.
+- **May a name be refused as text, if it comes too late to have its namespace declared?** The ticket lets names follow text, children and one another, and lists no such refusal. But the start tag is finished by then, and may have been drained, so writing the name would break rule 1, and changing the tag would break rule 6. It's taken to be refused, so a list of names from several namespaces needs `declare` first. The alternative is for `drain` to hold back all of an element that begins with a name, however large, which still wouldn't help a name in one that begins with text or a child.
 
 ## Rules that must always hold
-1. Every element, every attribute and every name inside a value reads back in the namespace that I gave, whatever prefixes I preferred.
+1. Every element, every attribute and every name inside a value or given to `name_text` reads back in the namespace that I gave, whatever prefixes I preferred.
 2. A binding that's already in scope is never declared again.
 3. Forbidden characters, duplicate attributes and a second root are refused, and a refused call changes nothing, the layout included, so I can carry on.
 4. A finished document is well-formed, and its text and values read back exactly as I gave them.
@@ -15,8 +15,8 @@ None.
 ## Other rules
 - The output is XML 1.0 (fifth edition) with Namespaces 1.0. Every name that it allows is written, even one such as `ș` that some older parsers can't read.
 - A binding is a prefix with its namespace. The writer's own calls reuse a namespace under whatever prefix it has. A fragment keeps its own prefixes, even for a namespace that's in scope under another.
-- Where preferences clash on one tag, the element's wins, then those given to `declare`, then the attributes', and then those of names inside values. Among those of one kind, the earliest wins. That goes for two preferences for one namespace too.
-- The writer's own calls never rebind a prefix that's in scope. They replace the default namespace only if no name on the tag relies on it, or to clear it for a name in no namespace. A namespace that's given to `declare` without a prefix counts as such a name.
+- Where preferences clash on one tag, the element's wins, then those given to `declare`, then the attributes', then those of names inside values, and then that of a name that's the element's first content. Among those of one kind, the earliest wins. That goes for two preferences for one namespace too.
+- The writer's own calls never rebind a prefix that's in scope. They replace the default namespace only if no name on the tag relies on it, or to clear it for a name in no namespace. A namespace that's given to `declare` without a prefix counts as such a name, and so does a name that's the element's first content.
 - Preferring xml or xmlns for another namespace counts as a clash. A preferred prefix that isn't a valid name is refused, even if it wouldn't have been used.
 - Namespace names are compared exactly, and aren't checked to be URIs.
 - Empty text or an empty fragment counts as content, so no attribute may follow it, and the element is written as `<a></a>`.
@@ -24,6 +24,11 @@ None.
 - A fragment's byte order mark and XML declaration are dropped, whatever that says. The declaration only has to hold well-formed attributes, and their names aren't checked.
 - A fragment's whitespace is kept, but for that around the root of a whole document that has an XML declaration, and that beside children that are laid out. Without a declaration, `<b/>` and a line break is content, and not a document.
 - A fragment's references and CDATA sections are text even if they're blank, so they can't be spliced outside the root.
+
+### A name as text
+- `name_text` spells a name as `name_attribute` spells its value, and writes nothing around it. It counts as text, so no attribute may follow it, and it makes its element inline.
+- If it's the element's first content, the start tag declares what it needs. After any content, even empty text or an empty fragment, it's refused unless its namespace is in scope, whether or not anything has been drained. A name in no namespace is then refused if there's a default namespace.
+- It's refused first for being invalid or reserved, then for being outside the root or in a laid-out element, and last for its namespace not being in scope.
 
 ### With an indent
 - An indent is one or more spaces or tabs, in any mix.
