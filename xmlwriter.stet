@@ -10,11 +10,11 @@ part core/writer_terms
 import ./core/fragment as fragments
 import ./core/layout { Layout, line }
 import ./core/names { is_valid, is_valid_namespace, is_valid_value }
-import ./core/refusal { check_characters }
+import ./core/refusal { check_characters, check_name }
 import ./core/scope { Scope }
 import ./core/standard { has_forbidden, is_blank }
 import ./core/syntax
-import ./core/tag { Element, Tag }
+import ./core/tag { Element, Tag, add_name }
 
 pub type Flaw = refusal.Flaw
 
@@ -145,7 +145,7 @@ pub fn Writer.mixed_attribute(edit self, take name: Name, take value: List<Part>
 }
 
 // Brings a namespace into scope on the element that was just started, so that its descendants don't
-// each have to declare it. This only makes the output shorter, and is never needed.
+// each have to declare it. This is only needed for a `name_text` that follows other content.
 pub fn Writer.declare(edit self, take namespace: Namespace) fails Refusal {
   claim succeeds == (old @pending is not none and is_valid_namespace(old namespace))
   claim identical(self, Writer { ..old self, pending: @pending })
@@ -233,6 +233,25 @@ pub fn Writer.text(edit self, text: Str) fails Refusal {
     if not syntax.is_whitespace(text) { fail :text_outside_root }
     @output.add(text)  // XML allows no references here, so a carriage return isn't escaped.
   }
+}
+
+// Writes a name as text, as in <faultcode>s:Server</faultcode>, with nothing around it.
+//
+// If it's the element's first content, the start tag declares what it needs. Any later name is
+// refused unless its namespace is in scope, so `declare` those while the start tag is open.
+pub fn Writer.name_text(edit self, name: Name) fails Refusal {
+  check_name(name)
+  if @depth() == 0 { fail :text_outside_root }
+  if @layout.is_laid_out() { fail :text_in_laid_out_element }
+
+  // A closed start tag is never changed, or the document would depend on whether it was drained.
+  if @pending is none and @scope.prefix_for(name.namespace.uri, true) is none {
+    fail :namespace_not_in_scope(name)
+  }
+
+  @layout.keep_inline(@depth())
+  @close_start_tag(name)
+  add_name(edit @output, @scope, name, true)
 }
 
 // Writes a fragment, leaving out the declarations that are already in scope. It may be the root.
@@ -345,9 +364,9 @@ fn Writer.begin_text(edit self) fails Refusal {
   @close_start_tag()
 }
 
-fn Writer.close_start_tag(edit self) {
+fn Writer.close_start_tag(edit self, text_name: read Name? = none) {
   pending = @pending else return  // A tag is large, so it's written from where it is.
-  @open.push(pending.write(edit @scope, edit @output))
+  @open.push(pending.write(edit @scope, edit @output, text_name))
   @output.push('>')
   if not @layout.is_inline() and pending.preserves_space(@scope) { @layout.keep_inline(@open.size) }
   @pending = none

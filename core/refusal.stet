@@ -16,6 +16,7 @@ pub type Refusal =
   // The number is the byte at which the faulty tag or text begins, or where an end tag is missing.
   | malformed_fragment(Flaw, Int)
   | text_in_laid_out_element
+  | namespace_not_in_scope(Name)
 
 pub table Flaw        | description: Str {
   bad_tag             | "a broken tag"
@@ -47,6 +48,9 @@ pub Refusal is Shown {
       :text_in_laid_out_element =>
         "the element's children are already indented, so it can't take text: "
           + "call keep_inline() just after starting it, or begin it with text"
+      :namespace_not_in_scope(name) =>
+        "the start tag is already written, without what the name {name} needs: "
+          + "call declare() with its namespace just after starting the element"
     }
   }
 }

@@ -58,8 +58,9 @@ pub spec fn Tag.has_attribute(self, name: Name) -> Bool {
   @attributes.has((name.namespace.uri, name.local))
 }
 
-// Enters the element's scope, and writes all of the tag but its closing > or />.
-pub fn Tag.write(self, edit scope: Scope, edit out: Text) -> Element {
+// Enters the element's scope, and writes all of the tag but its closing > or />. If the element's
+// text begins with a name, the tag declares what that needs too.
+pub fn Tag.write(self, edit scope: Scope, edit out: Text, text_name: read Name? = none) -> Element {
   claim identical(Entered { frame: result.frame, scope }, @entered(old scope))
   claim out == old out + @markup(result.frame.declared, scope)
   claim result.spelling == @spelling(scope)
@@ -69,7 +70,7 @@ pub fn Tag.write(self, edit scope: Scope, edit out: Text) -> Element {
       and result.frame.outside(prefix, scope.resolve(prefix)) == (old scope).resolve(prefix)
   }
 
-  frame = scope.enter(@used())
+  frame = scope.enter(@used(text_name))
   proof tag_reads_back(self, scope)  // Each of the tag's namespaces is now in scope.
   var spelling = ""
   add_name(edit spelling, scope, @name, true)
@@ -120,13 +121,13 @@ pub fn Tag.entered(self, outer: Scope) -> Entered {
   }
 
   var scope = copy outer
-  frame = scope.enter(@used())
+  frame = scope.enter(@used(none))
   proof tag_reads_back(self, scope)
   Entered { frame, scope }
 }
 
-// Names inside values come last, so the tag's own names get their preferred prefixes first.
-fn Tag.used(self) -> List<Use> {
+// Names inside values and text come last, so the tag's own get their preferred prefixes first.
+fn Tag.used(self, text_name: read Name?) -> List<Use> {
   claim every use in result { is_valid_namespace(use.namespace) }
   claim is_used(result, @name, true)
   claim every _, attribute in @attributes { is_used(result, attribute.name, false) }
@@ -150,6 +151,10 @@ fn Tag.used(self) -> List<Use> {
     }
   }
 
+  if text_name is some(name) {
+    used.push(Use { namespace: name.namespace, follows_default: true })
+  }
+
   used
 }
 
@@ -169,7 +174,7 @@ fn add_attribute(edit out: Text, scope: Scope, attribute: Attribute) {
   out.push('"')
 }
 
-fn add_name(edit out: Text, scope: Scope, name: Name, follows_default: Bool) {
+pub fn add_name(edit out: Text, scope: Scope, name: Name, follows_default: Bool) {
   claim out == old out + spelled(scope, name, follows_default)
 
   prefix = scope.prefix_for(name.namespace.uri, follows_default)
