@@ -3,7 +3,7 @@
 // With an indent, the model lists the layout's whitespace too.
 
 import random { Rng }
-import xmlwriter { Fragment, Indent, Name, Namespace, Writer, xml_namespace }
+import xmlwriter { Fragment, Indent, Name, Namespace, Refusal, Writer, xml_namespace }
 import ./support/content { any_content }
 import ./support/expat
 
@@ -31,6 +31,7 @@ type Call =
   | path_value(Name, Name)
   | declare(Namespace)
   | text(Text)
+  | name_text(Name)
   | splice(Sample)
   | keep_inline
   | space(Text, Text)  // xml:space, given as some text and then a name in no namespace.
@@ -67,7 +68,13 @@ fn any_layout_call(edit rng: Rng) -> Call {
   }
 }
 
-fn make(edit writer: Writer, call: Call) -> Bool {
+// Expat's side knows a name in text by its local name.
+fn any_name_text(edit rng: Rng) -> Call {
+  :name_text(any_namespace(edit rng).name(if rng.below(20) == 0 { "not:valid" } else { "Ω" }))
+}
+
+// Returns why the call was refused, if it was.
+fn make(edit writer: Writer, call: Call) -> Refusal? {
   {
     match call {
       :start(name) => writer.start(name)
@@ -79,17 +86,18 @@ fn make(edit writer: Writer, call: Call) -> Bool {
         writer.mixed_attribute(name, [:text("path("), :path_name(value), :text(")")])
       :declare(namespace) => writer.declare(namespace)
       :text(text) => writer.text(text)
+      :name_text(name) => writer.name_text(name)
       :splice(sample) => writer.splice(Fragment.parse(sample.xml))
       :keep_inline => writer.keep_inline()
       :space(text, local) =>
         writer.mixed_attribute(xml_namespace.name("space"), [:text(text), :name(Name(local))])
       :end => writer.end()
     }
-  } catch _ {
-    return false
+  } catch refusal {
+    return refusal
   }
 
-  true
+  none
 }
 
 type Content = undecided | inline | laid_out
@@ -149,6 +157,10 @@ fn Model.make(edit self, call: Call) -> Bool {
     }
     :element(name, text) =>
       return is_legal(text) and @make(:start(name)) and @make(:text(text)) and @make(:end)
+    :name_text(name) => {
+      if not is_valid(name) or @depth == 0 or not @make(:text("")) { return false }
+      @events.push("text {full(name)}")
+    }
     :name_value(name, value) =>
       return is_valid(value) and @make(:attribute(name, "name({full(value)})"))
     :path_value(name, value) =>
@@ -224,13 +236,14 @@ fn Model.splice_event(edit self, event: Str) -> Bool {
 data Written { xml: Text, events: List<Text>, unindented: Text }
 
 // Makes random calls.
-fn write_document(seed: Int, samples: [Sample], indent: Indent?) -> Written {
+fn write_document(seed: Int, samples: [Sample], indent: Indent?, has_names: Bool) -> Written {
   var rng = random.new(seed), calls = List<Call>()
 
   // Without this, too many documents would be over with their first element or fragment.
   if rng.below(2) == 0 { calls.push(:start(any_namespace(edit rng).name("x"))) }
   for _ in 0..rng.below(60) {
     if indent is not none and rng.below(12) == 0 { calls.push(any_layout_call(edit rng)) }
+    if has_names and rng.below(4) == 0 { calls.push(any_name_text(edit rng)) }
     calls.push(any_call(edit rng, samples))
   }
 
@@ -242,9 +255,14 @@ fn write_document(seed: Int, samples: [Sample], indent: Indent?) -> Written {
   var writer = Writer(indent: indent), undisturbed = Writer(indent: indent), unindented = Writer()
   var model = Model { indent }, xml = ""
   for call in calls {
+    refusal = make(edit writer, call)
+
+    // The model can't tell what's in scope, but only a closed start tag can leave a name out of it.
+    if refusal is some(:namespace_not_in_scope(_)) and model.attributes is none { continue }
+
     is_accepted = model.make(call)
-    if make(edit writer, call) != is_accepted { panic("seed {seed}: wrong verdict on {call}") }
-    if is_accepted and not (make(edit undisturbed, call) and make(edit unindented, call)) {
+    if (refusal is none) != is_accepted { panic("seed {seed}: wrong verdict on {call}") }
+    if is_accepted and (make(edit undisturbed, call) else make(edit unindented, call)) is not none {
       panic("seed {seed}: another writer refused {call}")
     }
 
@@ -304,8 +322,13 @@ fn check_data(written: [Written]) {
 }
 
 // Returns the documents, once each has read back as it was written.
-fn check_documents(first_seed: Int, samples: [Sample], indent: Indent? = none) -> List<Text> {
-  written = List.filled_by(5000, at => write_document(first_seed + at, samples, indent))
+fn check_documents(
+  first_seed: Int,
+  samples: [Sample],
+  indent: Indent? = none,
+  has_names: Bool = false,
+) -> List<Text> {
+  written = List.filled_by(5000, at => write_document(first_seed + at, samples, indent, has_names))
   documents = written.map(document => document.xml)
   parsed = expat.parse_all(documents)
   for at, Written { xml, events, .. } in written {
@@ -337,6 +360,15 @@ fn main() {
     panic("only {nested} documents are laid out two levels deep")
   }
 
-  count = plain.size + spliced.size + indented.size
+  // A name in a fragment's text has to keep its meaning too.
+  named = check_documents(20_000, [], has_names: true)
+  samples.extend(samples_of(named[..1000]))
+  mixed = check_documents(25_000, samples, "  ", has_names: true)
+  lists = (named + mixed).count(xml => xml.count(":Ω") > 1)
+  if lists < 1000 {
+    panic("only {lists} documents have several prefixed names as text")
+  }
+
+  count = plain.size + spliced.size + indented.size + named.size + mixed.size
   Console.print("{count} documents read back as they were written")
 }

@@ -39,6 +39,23 @@ fn wide() {
   check_splice(writer.finish())
 }
 
+fn many_names() {
+  names = List.filled_by(count, n => Namespace("urn:{n}", "p{n}").name("b"))
+  var writer = Writer()
+  writer.start(Name("a"))
+  for name in names { writer.declare(name.namespace) }
+  writer.text("")
+  _ = writer.drain()
+  for n, name in names {
+    writer.name_text(name)
+    writer.start(Name("c"))
+    writer.name_text(Namespace("urn:other").name("d"))
+    writer.end()
+    chunk = writer.drain()
+    if chunk != "p{n}:b<c xmlns:ns1=\"urn:other\">ns1:d</c>" { panic("wrote {chunk}") }
+  }
+}
+
 fn much_text() {
   var writer = Writer()
   writer.element(Name("a"), "größer > kleiner\r\n".repeat(10 * count))
@@ -102,6 +119,7 @@ fn main() {
   timed("long", () => long())
   timed("deep", () => deep())
   timed("wide", () => wide())
+  timed("many names", () => many_names())
   timed("much text", () => much_text())
   timed("huge namespace", () => huge_namespace())
   timed("deep and laid out", () => deep_and_laid_out())

@@ -37,6 +37,13 @@ def parse(xml):
             value = re.sub(r"(name|path)\(([\w:]+)\)", resolve, value)
             events.append(f"attribute {full_name(key)} {value}")
 
+    def text(characters):
+        for match in re.finditer(r"(?:([a-z0-9]+):)?Ω|.", characters, re.DOTALL):
+            item = match[0]
+            if item.endswith("Ω"):
+                item = "{%s}Ω" % scopes[-1].get(match[1] or "", "unbound")
+            events.append(f"text {item}")
+
     def end(_name):
         scopes.pop()
         events.append("end")
@@ -45,7 +52,8 @@ def parse(xml):
     parser.StartNamespaceDeclHandler = declare
     parser.StartElementHandler = start
     parser.EndElementHandler = end
-    parser.CharacterDataHandler = lambda text: events.extend(f"text {c}" for c in text)
+    parser.buffer_text = True  # A name mustn't be cut in two.
+    parser.CharacterDataHandler = text
     parser.CommentHandler = lambda text: events.append(f"comment {text}")
     parser.ProcessingInstructionHandler = lambda name, text: events.append(f"pi {name} {text}")
     try:
