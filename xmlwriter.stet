@@ -322,10 +322,11 @@ pub fn Writer.end(edit self) fails Refusal {
     @output == old @output + (old self).line_before_end_tag() + markup + @line_after_root()
   }
 
-  if @pending.take() is some(pending) {
+  if @pending is some(pending) {
     element = pending.write(edit @scope, edit @output)
     @output.add("/>")
     @scope.leave(element.frame)
+    @pending = none
   } else {
     element = @open.pop() else fail :no_open_element
     @layout.before_end_tag(edit @output, @open.size + 1)
