@@ -14,6 +14,7 @@ pub type Call =
   | keep_inline
   | element(Name, Text)
   | text(Text)
+  | name_text(Name)
   | splice(Fragment)
   | end
 
@@ -67,7 +68,7 @@ pub fn indent_keeps_content(writer: Writer, twin: Writer, call: Call) -> ProofOn
 }
 
 spec fn is_text(call: Call) -> Bool {
-  call is :text(_) or (call is :splice(fragment) and kind_of(fragment) is :text)
+  call is :text(_) | :name_text(_) or (call is :splice(fragment) and kind_of(fragment) is :text)
 }
 
 fn is_accepted(edit writer: Writer, call: Call) -> Bool {
@@ -81,6 +82,7 @@ fn is_accepted(edit writer: Writer, call: Call) -> Bool {
       :keep_inline => writer.keep_inline()
       :element(name, text) => writer.element(name, text)
       :text(text) => writer.text(text)
+      :name_text(name) => writer.name_text(name)
       :splice(fragment) => writer.splice(fragment)
       :end => writer.end()
     }

@@ -14,7 +14,7 @@ import ./core/refusal { check_characters, check_name }
 import ./core/scope { Scope }
 import ./core/standard { has_forbidden, is_blank }
 import ./core/syntax
-import ./core/tag { Element, Tag, add_name }
+import ./core/tag { Element, Tag, add_name, reads_back_as_text, spelled, text_name_reads_back }
 
 pub type Flaw = refusal.Flaw
 
@@ -46,8 +46,9 @@ pub type Writer {
   }
 
   // An element is opened with the name and the declarations that its start tag was written with.
-  claim every pub method {
-    if @open.size > old @open.size { @has_opened(old self) }
+  // `name_text` claims this for itself, since its name has a say in them.
+  claim every pub method except [name_text] {
+    if @open.size > old @open.size { @has_opened(old self, none) }
   }
 
   // A refused call changes nothing.
@@ -240,6 +241,20 @@ pub fn Writer.text(edit self, text: Str) fails Refusal {
 // If it's the element's first content, the start tag declares what it needs. Any later name is
 // refused unless its namespace is in scope, so `declare` those while the start tag is open.
 pub fn Writer.name_text(edit self, name: Name) fails Refusal {
+  spec can_take_text = (old self).depth() > 0 and not (old self).is_laid_out()
+  spec can_be_spelled = old @pending is not none or (old self).has_in_scope(name.namespace.uri)
+
+  claim succeeds == (is_valid(name) and can_take_text and can_be_spelled)
+  claim if succeeds {
+    @output == (old self).output_before_name(name) + spelled(@scope, name, true)
+  }
+
+  claim if succeeds { reads_back_as_text(@scope, name) }
+  claim if @open.size > old @open.size { @has_opened(old self, name) }
+  claim if succeeds { @is_inline_at(@depth()) }
+  claim @has_root == old @has_root
+  claim if succeeds { @depth() == (old self).depth() and @pending is none }
+
   check_name(name)
   if @depth() == 0 { fail :text_outside_root }
   if @layout.is_laid_out() { fail :text_in_laid_out_element }
@@ -251,6 +266,7 @@ pub fn Writer.name_text(edit self, name: Name) fails Refusal {
 
   @layout.keep_inline(@depth())
   @close_start_tag(name)
+  proof text_name_reads_back(@scope, name)
   add_name(edit @output, @scope, name, true)
 }
 
@@ -366,6 +382,8 @@ fn Writer.begin_text(edit self) fails Refusal {
 }
 
 fn Writer.close_start_tag(edit self, text_name: read Name? = none) {
+  proved require if text_name is some(name) { is_valid(name) }
+
   pending = @pending else return  // A tag is large, so it's written from where it is.
   @open.push(pending.write(edit @scope, edit @output, text_name))
   @output.push('>')

@@ -61,10 +61,13 @@ pub spec fn Tag.has_attribute(self, name: Name) -> Bool {
 // Enters the element's scope, and writes all of the tag but its closing > or />. If the element's
 // text begins with a name, the tag declares what that needs too.
 pub fn Tag.write(self, edit scope: Scope, edit out: Text, text_name: read Name? = none) -> Element {
-  claim identical(Entered { frame: result.frame, scope }, @entered(old scope))
+  proved require if text_name is some(name) { is_valid(name) }
+
+  claim identical(Entered { frame: result.frame, scope }, @entered(old scope, text_name))
   claim out == old out + @markup(result.frame.declared, scope)
   claim result.spelling == @spelling(scope)
   claim @reads_back(scope)
+  claim if text_name is some(name) { is_in_scope(scope, name, true) }
   claim every prefix: Text {
     scope.resolve(prefix) == result.frame.inside(prefix, (old scope).resolve(prefix))
       and result.frame.outside(prefix, scope.resolve(prefix)) == (old scope).resolve(prefix)
@@ -114,24 +117,29 @@ pub fn Tag.preserves_space(self, scope: Scope) -> Bool {
 pub data Entered { frame: Frame, scope: Scope }
 
 // Returns what `write` would make of a scope. Only claims call this, since they can't call `write`.
-pub fn Tag.entered(self, outer: Scope) -> Entered {
+pub fn Tag.entered(self, outer: Scope, text_name: read Name? = none) -> Entered {
+  proved require if text_name is some(name) { is_valid(name) }
+
   claim @reads_back(result.scope)
   claim every prefix: Text {
     result.scope.resolve(prefix) == result.frame.inside(prefix, outer.resolve(prefix))
   }
 
   var scope = copy outer
-  frame = scope.enter(@used(none))
+  frame = scope.enter(@used(text_name))
   proof tag_reads_back(self, scope)
   Entered { frame, scope }
 }
 
 // Names inside values and text come last, so the tag's own get their preferred prefixes first.
 fn Tag.used(self, text_name: read Name?) -> List<Use> {
+  proved require if text_name is some(name) { is_valid(name) }
+
   claim every use in result { is_valid_namespace(use.namespace) }
   claim is_used(result, @name, true)
   claim every _, attribute in @attributes { is_used(result, attribute.name, false) }
   claim every _, attribute in @attributes { is_value_used(result, attribute.value) }
+  claim if text_name is some(name) { is_used(result, name, true) }
 
   var used: List<Use> = [Use { namespace: @name.namespace, follows_default: true }]
   for namespace in @requested {

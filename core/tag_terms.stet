@@ -55,7 +55,7 @@ spec fn part_markup(scope: Scope, part: Part) -> [u8] {
   }
 }
 
-spec fn spelled(scope: Scope, name: Name, follows_default: Bool) -> [u8] {
+pub spec fn spelled(scope: Scope, name: Name, follows_default: Bool) -> [u8] {
   prefix = scope.prefix_for(name.namespace.uri, follows_default) else ""
   if prefix == "" { name.local } else { prefix + ":" + name.local }
 }
@@ -89,6 +89,12 @@ spec fn name_reads_back(scope: Scope, name: Name, follows_default: Bool) -> Bool
     some(prefix) =>
       standard.is_ncname(prefix) and is_utf8(prefix) and scope.resolve(prefix) == name.namespace.uri
   }
+}
+
+// Whether a parser finds this name, and no markup, where it's spelled in an element's text.
+pub spec fn reads_back_as_text(scope: Scope, name: Name) -> Bool {
+  spelling = spelled(scope, name, true)
+  standard.unescaped(spelling, false) == spelling and name_reads_back(scope, name, true)
 }
 
 // A value's parts, with nothing escaped and nothing between them.
@@ -156,6 +162,16 @@ proof fn spelled_name_resolves(scope: Scope, name: Name, follows_default: Bool) 
   }
 }
 
+pub proof fn text_name_reads_back(scope: Scope, name: Name) {
+  require is_valid(name), is_in_scope(scope, name, true)
+
+  claim reads_back_as_text(scope, name)
+
+  spelled_name_resolves(scope, name, true)
+  name_needs_no_escape(scope, name, true, false)
+  syntax.escaped_reads_back(spelled(scope, name, true), [], false)
+}
+
 proof fn value_reads_back(scope: Scope, value: [Part]) {
   require is_valid_value(value)
 
@@ -167,23 +183,23 @@ proof fn value_reads_back(scope: Scope, value: [Part]) {
     match part {
       :text(text) => syntax.escaped_reads_back(text, after, true)
       :name(name) | :path_name(name) => {
-        name_needs_no_escape(scope, name, part is :name(_))
+        name_needs_no_escape(scope, name, part is :name(_), true)
         syntax.escaped_reads_back(spelled(scope, name, part is :name(_)), after, true)
       }
     }
   }
 }
 
-proof fn name_needs_no_escape(scope: Scope, name: Name, follows_default: Bool) {
+proof fn name_needs_no_escape(scope: Scope, name: Name, follows_default: Bool, is_value: Bool) {
   require is_valid(name)
 
   spec spelling = spelled(scope, name, follows_default)
-  claim syntax.escaped(spelling, true) == spelling
+  claim syntax.escaped(spelling, is_value) == spelling
 
   standard.name_holds_no_markup(name.local)
   if scope.prefix_for(name.namespace.uri, follows_default) is some(prefix) and prefix != "" {
     standard.name_holds_no_markup(prefix)
   }
 
-  syntax.plain_run_is_kept(spelling, spelling.size, true)
+  syntax.plain_run_is_kept(spelling, spelling.size, is_value)
 }

@@ -32,6 +32,11 @@ spec fn can_unwind(open: [Element]) -> Bool {
   }
 }
 
+// Whether a parser finds this namespace for some prefix, or for none, inside the open elements.
+spec fn Writer.has_in_scope(self, uri: Str) -> Bool {
+  any prefix: Text { declared_uri(@open, prefix) == uri }
+}
+
 spec fn start_tag(tag: Tag, outer: Scope) -> [u8] {
   entered = tag.entered(outer)
   tag.markup(entered.frame.declared, entered.scope)
@@ -46,15 +51,24 @@ spec fn Writer.output_before_content(self) -> [u8] {
   if @pending is some(tag) { @output + start_tag(tag, @scope) + ">" } else { @output.bytes }
 }
 
+// A name closes it too, and has it declare what the name needs.
+spec fn Writer.output_before_name(self, name: Name) -> [u8] {
+  if not is_valid(name) { return [] }
+  tag = @pending else return @output.bytes
+  entered = tag.entered(@scope, name)
+  @output + tag.markup(entered.frame.declared, entered.scope) + ">"
+}
+
 spec fn element_markup(tag: Tag, text: Str, outer: Scope) -> [u8] {
   end_tag = "</" + tag.spelling(tag.entered(outer).scope) + ">"
   start_tag(tag, outer) + ">" + syntax.escaped(text, false) + end_tag
 }
 
-spec fn Writer.has_opened(self, before: Writer) -> Bool {
+spec fn Writer.has_opened(self, before: Writer, text_name: read Name?) -> Bool {
+  if text_name is some(name) and not is_valid(name) { return false }
   tag = before.pending else return false
   element = @open.last() else return false
-  entered = tag.entered(before.scope)
+  entered = tag.entered(before.scope, text_name)
   @open.size == before.open.size + 1
     and identical(element.frame, entered.frame)
     and element.spelling == tag.spelling(entered.scope)
