@@ -27,7 +27,7 @@
 
 ### A name as text
 - `name_text` spells a name as `name_attribute` spells its value, and writes nothing around it. It counts as text, so no attribute may follow it, and it makes its element inline.
-- If it's the element's first content, the start tag declares what it needs. After any content, even empty text or an empty fragment, it's refused unless its namespace is in scope, whether or not anything has been drained. A name in no namespace is then refused if there's a default namespace.
+- If it's the element's first content, the start tag declares what it needs. After any content, even empty text or an empty fragment, it's refused unless its namespace is in scope, whether or not anything has been drained. A name in no namespace is then refused if there's a default namespace. `declare(Namespace(""))` clears that beforehand, but not if it prefers a prefix.
 - It's refused first for being invalid or reserved, then for being outside the root or in a laid-out element, and last for its namespace not being in scope.
 
 ### With an indent

@@ -36,17 +36,51 @@ demo/main.stet drains a document as it goes. `stet build demo/main.stet` builds 
 | `attribute(name, value)` | Adds an attribute. This and the next four come before the element's content. |
 | `name_attribute(name, value)` | Adds one whose value is a Name, as with xsi:type. |
 | `mixed_attribute(name, parts)` | Adds one that's made of `:text(…)`, `:name(…)` and `:path_name(…)` parts, with nothing put between them. A path name never relies on the default namespace, which XPath 1.0 ignores. |
-| `declare(namespace)` | Declares a namespace here, so that the children needn't each do so. |
+| `declare(namespace)` | Declares a namespace here, so that the children needn't each do so, or so that a later `name_text` can use it. |
 | `keep_inline()` | Keeps the element, and all that's inside it, from being indented. |
 | `text(text)` | Writes escaped text. |
+| `name_text(name)` | Writes a Name as text, as with SOAP's faultcode. |
 | `element(name, text)` | Writes a whole element that holds only text. |
 | `splice(fragment)` | Writes a `Fragment.parse(xml)`, which can be used many times. |
 | `drain()` | Removes and returns the output so far, but for a start tag that can still take attributes. |
 | `finish()` | Drains the rest, and fails unless the root has been ended. |
 
-A call fails with a `Refusal` for a forbidden character, an invalid or reserved name, a duplicate attribute, a second root, a malformed fragment, text in an element that's laid out, or for being out of order. It then changes nothing, and you can carry on.
+A call fails with a `Refusal` for a forbidden character, an invalid or reserved name, a duplicate attribute, a second root, a malformed fragment, text in an element that's laid out, a name as text that's too late to have its namespace declared, or for being out of order. It then changes nothing, and you can carry on.
 
 XML 1.0's fifth edition says which names are allowed, and some older parsers can't read them all. Expat, and so Python, refuses `ș`, for instance.
+
+## Names as text
+```stet
+import local/xmlwriter { Name, Namespace, Writer }
+
+fn main() {
+  soap = Namespace("http://schemas.xmlsoap.org/soap/envelope/", "s")
+
+  var writer = Writer()
+  writer.start(soap.name("Fault"))
+  writer.start(Name("faultcode"))
+  writer.name_text(soap.name("Server"))
+  writer.end()
+  writer.element(Name("faultstring"), "Try later")
+  writer.end()
+  Console.print(writer.finish())
+}
+```
+```xml
+<s:Fault xmlns:s="http://schemas.xmlsoap.org/soap/envelope/"><faultcode>s:Server</faultcode><faultstring>Try later</faultstring></s:Fault>
+```
+
+`name_text` spells a name as `name_attribute` does: with a prefix, or with none if it's in the default namespace. It counts as text, and nothing is written around it, so a list is names with `text(" ")` between them.
+
+**Only a name that's its element's first content can have its namespace declared for it.** After that the start tag is written, and may have been drained. A later name is refused with `:namespace_not_in_scope` unless its namespace is in scope, and so is one in no namespace if there's a default namespace. So for a list, declare them all first:
+```stet
+writer.start(Name("Types"))
+for name in types { writer.declare(name.namespace) }
+for at, name in types {
+  if at > 0 { writer.text(" ") }
+  writer.name_text(name)
+}
+```
 
 ## Indenting
 ```stet
@@ -92,8 +126,8 @@ Nothing is added or dropped inside a fragment's elements. A fragment with only p
 
 ## Prefixes
 - A namespace that's in scope is reused, whatever you prefer. An attribute can't use the default namespace, so that may get a prefix too.
-- Otherwise it gets your prefix if that's free, or else the first free one of ns1, ns2 and so on. So pass a name inside a value as a Name, and never spell out its prefix in text.
-- A name in no namespace gets `xmlns=""` where it needs it, even inside a value.
+- Otherwise it gets your prefix if that's free, or else the first free one of ns1, ns2 and so on. So pass a name inside a value or in text as a Name, and never spell out its prefix yourself.
+- A name in no namespace gets `xmlns=""` where it needs it, even inside a value or as an element's first content.
 
 ## Fragments
 A fragment is any well-formed mix of elements, text, comments and processing instructions, or a whole document without a DOCTYPE, such as another Writer's. It has to declare its own prefixes, and it keeps them, so the names in its values keep their meaning. Declarations that are already in scope are left out, and your default namespace doesn't leak in. Its exact bytes aren't kept: CDATA becomes escaped text, for instance. A document that begins with `<?xml … ?>` loses that, whatever it says, and the whitespace around its root. Any other whitespace is kept as text, unless it's beside children that are laid out. That includes the line feed that ends an indented document with no `<?xml … ?>`.
@@ -103,8 +137,8 @@ A fragment inherits your document's xml:lang, xml:space and xml:base, and any pr
 ## What's proved
 These hold for calls that return. The claims take what XML allows from core/standard.stet, which restates the standards and shares nothing with the code.
 
-- **Refusals.** Each of the writer's calls refuses exactly what it should, and accepts all else: a forbidden character, an invalid or reserved name or namespace, a duplicate attribute, a second root, text in an element that's laid out, or a call that's out of order. A refused call leaves the writer exactly as it was, its layout included.
-- **Names.** Each element, attribute and name inside a value is written so that, cut at its colon and looked up among the declarations of its own tag and the open elements, it gives the namespace and the local name that you gave. No two attributes of a tag are spelled alike, and none is spelled as a declaration. An end tag is spelled as its start tag was.
+- **Refusals.** Each of the writer's calls refuses exactly what it should, and accepts all else: a forbidden character, an invalid or reserved name or namespace, a duplicate attribute, a second root, text in an element that's laid out, a name as text whose namespace isn't in scope once the start tag is written, or a call that's out of order. A refused call leaves the writer exactly as it was, its layout included.
+- **Names.** Each element, attribute, name inside a value and name as text is written so that, cut at its colon and looked up among the declarations of its own tag and the open elements, it gives the namespace and the local name that you gave. No two attributes of a tag are spelled alike, and none is spelled as a declaration. An end tag is spelled as its start tag was.
 - **Declarations.** A tag declares only bindings that XML allows, none that's already in scope, and no prefix twice. Ending an element restores what every prefix means.
 - **Preferences.** A namespace that isn't in scope gets the prefix that you preferred, if that's free, and nothing ahead of it on the tag has the same namespace or wants the same prefix. Gathering a tag's preferences, in their order, is only tested.
 - **Text.** Each call adds exactly the markup for what you gave it, and any line breaks and indents that are due. Escaped text, values and namespace names hold no markup, and read back exactly.
@@ -113,7 +147,7 @@ These hold for calls that return. The claims take what XML allows from core/stan
 - **Fragments.** `Fragment.parse` always ends, and refuses a forbidden character. No reference is decoded to one.
 
 Where the proofs stop:
-- They cover one name, value or tag at a time. No proof parses a whole document.
+- They cover one name, value or tag at a time, so keeping a name apart from the text beside it is up to you. No proof parses a whole document.
 - Names, Declarations, Preferences and Text are about the writer's own calls, and not about what's inside a fragment. `splice` is proved to write what `Fragment.parse` prepared, and to leave out an optional declaration exactly when it's in scope. It trusts `parse` to have picked those declarations, counted the roots and noticed any text beside them.
 - With an indent, each of a fragment's children is proved to be written as a stretch of what would be written without one. That those stretches are its top-level children, and leave out only whitespace, is only tested. So is whether a fragment counts as children, as text or as empty.
 - They don't rule out a panic. A few guards and three explicit panics are checked at run time, on counters, lookups and places in a fragment that only a bug here could make fail.
@@ -123,4 +157,4 @@ Where the proofs stop:
 - The rest of reading and rewriting a fragment: which ones are well-formed, that they keep their meaning, and that they repeat no binding.
 - When a wish to be the default namespace is granted, which prefix is invented, that `declare` brings its namespace into scope, and which `Refusal` a call fails with.
 
-The scripts in test/ have Expat, by way of Python 3, read back 20,000 random documents, half of them written with fragments among the calls. Half of each kind are indented, and are also compared with what the same calls give without an indent. Expat also judges 45,000 random fragments, 5,000 of them whole documents. The scripts write documents that are 200,000 elements long, 200,000 deep (or 20,000 if they're laid out) and 200,000 attributes wide, and check that 20,000 bindings in scope don't make an element slow to write.
+The scripts in test/ have Expat, by way of Python 3, read back 30,000 random documents. Half have fragments among the calls, and a third have names as text. Half are indented, and are also compared with what the same calls give without an indent. Expat also judges 45,000 random fragments, 5,000 of them whole documents. The scripts write documents that are 200,000 elements long, 200,000 deep (or 20,000 if they're laid out) and 200,000 attributes wide, and one with 400,000 names as text. They check that 20,000 bindings in scope don't make an element slow to write.
