@@ -127,6 +127,7 @@ Nothing is added or dropped inside a fragment's elements. A fragment with only p
 ## Prefixes
 - A namespace that's in scope is reused, whatever you prefer. An attribute can't use the default namespace, so that may get a prefix too.
 - Otherwise it gets your prefix if that's free, or else the first free one of ns1, ns2 and so on. So pass a name inside a value or in text as a Name, and never spell out its prefix yourself.
+- Where preferences clash on a tag, the element's name ranks first, then what you `declare`, then attributes' names, then names inside values, and last a name as text. Among those of one kind, the earliest wins.
 - A name in no namespace gets `xmlns=""` where it needs it, even inside a value or as an element's first content.
 
 ## Fragments
@@ -137,24 +138,25 @@ A fragment inherits your document's xml:lang, xml:space and xml:base, and any pr
 ## What's proved
 These hold for calls that return. The claims take what XML allows from core/standard.stet, which restates the standards and shares nothing with the code.
 
-- **Refusals.** Each of the writer's calls refuses exactly what it should, and accepts all else: a forbidden character, an invalid or reserved name or namespace, a duplicate attribute, a second root, text in an element that's laid out, a name as text whose namespace isn't in scope once the start tag is written, or a call that's out of order. A refused call leaves the writer exactly as it was, its layout included.
-- **Names.** Each element, attribute, name inside a value and name as text is written so that, cut at its colon and looked up among the declarations of its own tag and the open elements, it gives the namespace and the local name that you gave. No two attributes of a tag are spelled alike, and none is spelled as a declaration. An end tag is spelled as its start tag was.
-- **Declarations.** A tag declares only bindings that XML allows, none that's already in scope, and no prefix twice. Ending an element restores what every prefix means.
-- **Preferences.** A namespace that isn't in scope gets the prefix that you preferred, if that's free, and nothing ahead of it on the tag has the same namespace or wants the same prefix. Gathering a tag's preferences, in their order, is only tested.
+- **Refusals.** The writer refuses each of these, and nothing else: a forbidden character, an invalid or reserved name or namespace, a duplicate attribute, a second root, text in an element that's laid out, a name as text whose namespace isn't in scope once the start tag is written, and a call that's out of order. A refused call leaves the writer exactly as it was, its layout included.
+- **Names.** Each element, attribute, name inside a value and name as text reads back with the namespace and the local name that you gave, under the declarations in force where it's written. No two attributes of a tag are spelled alike, and none is spelled as a declaration. An end tag is spelled as its start tag was.
+- **Declarations.** A tag declares only what XML allows, and no prefix twice. It never repeats a declaration that's already in force. Ending an element restores what every prefix means.
+- **Preferences.** A namespace that isn't in scope gets the prefix that you preferred, if that's free, and nothing that ranks higher on the tag has the same namespace or wants the same prefix. Collecting a tag's preferences, and ranking them as under Prefixes, is only tested.
 - **Text.** Each call adds exactly the markup for what you gave it, and any line breaks and indents that are due. Escaped text, values and namespace names hold no markup, and read back exactly.
 - **Drains.** A drain returns the finished output, and makes no difference to what later calls accept or write. So the chunks add up to the same document (proved.stet).
-- **Indenting.** An element is inline or laid out just as described above, and never changes from one to the other. Text only goes into an inline element. An indent only adds whitespace, and only outside the root or directly inside a laid-out element. Compared with a writer that has none, it refuses nothing but text in a laid-out element, leaves the same prefixes in scope, and writes text and inline content alike (proved.stet).
-- **Fragments.** `Fragment.parse` always ends, and refuses a forbidden character. No reference is decoded to one.
+- **Indenting.** An element is inline or laid out just as described above, and never changes from one to the other. Text only goes into an inline element. An indent adds nothing but whitespace, and only outside the root or directly inside a laid-out element. It drops nothing, except from a fragment. Compared with a writer that has no indent, it refuses nothing but text in a laid-out element, leaves the same prefixes in scope, and writes text and inline content alike (proved.stet).
+- **Fragments.** `Fragment.parse` always ends, refuses a forbidden character, and never turns a reference such as `&#0;` into one.
 
 Where the proofs stop:
 - They cover one name, value or tag at a time, so keeping a name apart from the text beside it is up to you. No proof parses a whole document.
-- Names, Declarations, Preferences and Text are about the writer's own calls, and not about what's inside a fragment. `splice` is proved to write what `Fragment.parse` prepared, and to leave out an optional declaration exactly when it's in scope. It trusts `parse` to have picked those declarations, counted the roots and noticed any text beside them.
-- With an indent, each of a fragment's children is proved to be written as a stretch of what would be written without one. That those stretches are its top-level children, and leave out only whitespace, is only tested. So is whether a fragment counts as children, as text or as empty.
+- Names, Declarations, Preferences and Text don't cover what's inside a fragment. `splice` is proved to write what `Fragment.parse` prepared, and to leave out those of its outermost declarations that are already in scope. The proofs trust `parse` for the rest: finding those declarations, counting the roots, and telling children from text.
+- With an indent, each of a fragment's children is proved to be copied unchanged from what would be written without one. That no child is lost, and that only whitespace is dropped, is only tested. So is whether a fragment counts as children, as text or as empty.
 - They don't rule out a panic. A few guards and three explicit panics are checked at run time, on counters, lookups and places in a fragment that only a bug here could make fail.
 
 ## What's only tested
 - That a whole document is well-formed, including its `<?xml … ?>` declaration.
 - The rest of reading and rewriting a fragment: which ones are well-formed, that they keep their meaning, and that they repeat no binding.
-- When a wish to be the default namespace is granted, which prefix is invented, that `declare` brings its namespace into scope, and which `Refusal` a call fails with.
+- That a namespace in scope is reused, and that `declare` brings one into scope.
+- When a wish to be the default namespace is granted, which prefix is invented, and which `Refusal` a call fails with.
 
 The scripts in test/ have Expat, by way of Python 3, read back 30,000 random documents. Half have fragments among the calls, and a third have names as text. Half are indented, and are also compared with what the same calls give without an indent. Expat also judges 45,000 random fragments, 5,000 of them whole documents. The scripts write documents that are 200,000 elements long, 200,000 deep (or 20,000 if they're laid out) and 200,000 attributes wide, and one with 400,000 names as text. They check that 20,000 bindings in scope don't make an element slow to write.
