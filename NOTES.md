@@ -11,6 +11,7 @@
 5. A fragment means the same in my document as it did alone: it keeps its names, text and values. But it inherits my document's xml:lang, xml:space and xml:base, and any prefix that only its values use and that it never declares.
 6. The chunks add up to the same document, whenever I drain them.
 7. Indenting never changes my data. The calls that are accepted give the same document as without an indent, but for whitespace outside the root, and directly inside laid-out elements, which hold no other text. That whitespace is the only exception to rules 4 and 5.
+8. A program that uses the package can be released, whichever calls it makes, with no extra step.
 
 ## Other rules
 - The output is XML 1.0 (fifth edition) with Namespaces 1.0. Every name that it allows is written, even one such as `ș` that some older parsers can't read.

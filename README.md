@@ -160,3 +160,5 @@ Where the proofs stop:
 - When a wish to be the default namespace is granted, which prefix is invented, and which `Refusal` a call fails with.
 
 The scripts in test/ have Expat, by way of Python 3, read back 30,000 random documents. Half have fragments among the calls, and a third have names as text. Half are indented, and are also compared with what the same calls give without an indent. Expat also judges 45,000 random fragments, 5,000 of them whole documents. The scripts write documents that are 200,000 elements long, 200,000 deep (or 20,000 if they're laid out) and 200,000 attributes wide, and one with 400,000 names as text. They check that 20,000 bindings in scope don't make an element slow to write.
+
+Your release proves some of the package's claims again, so your first one takes longer. test/release.py adds the package to new projects, and releases each whole example above and a program that makes every call. slow/release.py, which is run by hand after a proof changes, releases each call alone, with no cache.

@@ -35,6 +35,9 @@ pub type Frame { pub readonly declared: List<Binding>, outer_default: Text?, num
   claim are_well_formed(@declared)
 
 pub fn Scope.new() -> Scope {
+  // Keep this step. The prover can do without it here, but not in a user's release.
+  proof standard.printable_ascii_is_allowed(xml_uri)
+
   var uri_by_prefix = Map<Text, Text>(), prefix_by_uri = Map<Text, Text>()
   uri_by_prefix["xml"] = xml_uri
   prefix_by_uri[xml_uri] = "xml"

@@ -98,3 +98,12 @@ pub proof fn name_holds_no_markup(name: Str) {
 proof fn ascii_bytes_are_characters(text: Str) {
   claim every byte in text.bytes { byte >= 128 or utf8_chars(text).has(Int(byte)) }
 }
+
+pub proof fn printable_ascii_is_allowed(text: [u8]) {
+  require every byte in text { byte is 0x20..=0x7E }
+
+  claim not has_forbidden(text)
+
+  // Each byte is a whole character.
+  if not text.is_empty() { printable_ascii_is_allowed(text[1..]) }
+}
