@@ -308,6 +308,46 @@ test "the line break after another writer's XML declaration doesn't become text"
   expect writer.end_all() == "<a>un<b>break</b>able</a>"
 }
 
+fn refusal_of(xml: Str) -> Refusal? {
+  _ = Fragment.parse(xml) catch e { return e }
+  none
+}
+
+const declaration = `<?xml version="1.0"?>`
+
+test "a fragment with an XML declaration has to be a whole document" {
+  broken: List<(Text, Flaw, Int)> = [
+    ("", :no_root, 21),
+    (" ", :no_root, 22),
+    ("<!--c-->", :no_root, 29),
+    ("<a/>Warning: oops", :text_outside_root, 25),
+    ("<a/>\nWarning: oops", :text_outside_root, 25),
+    ("<a/>&#32;", :text_outside_root, 25),
+    ("<a/><![CDATA[]]>", :text_outside_root, 25),
+    ("Bad Gateway", :text_outside_root, 21),
+    ("x<a/><b/>", :text_outside_root, 21),
+    ("<a/><b/>", :second_root, 25),
+    ("<é/> <b></b>x", :second_root, 27),
+  ]
+
+  (rest, flaw, at) = each(broken)
+  mark = each("", "\u{feff}")
+  expect refusal_of("{mark}{declaration}{rest}") == Refusal.malformed_fragment(flaw, mark.size + at)
+}
+
+test "a document that's malformed even as content is refused for that" {
+  expect Fragment.parse("{declaration}<a/><b>") fails :malformed_fragment(:unclosed_element, 28)
+  expect Fragment.parse("{declaration}x<a></b>") fails :malformed_fragment(:mismatched_end, 25)
+}
+
+test "a fragment without an XML declaration needn't be a document" {
+  var writer = started(Name("r"))
+  writer.splice(Fragment.parse("{declaration}\n<!--c-->\n<a/>\n"))
+  writer.splice(Fragment.parse("\u{feff}"))
+  writer.splice(Fragment.parse(`<?xml-stylesheet href="s"?>x<b/><b/>`))
+  expect writer.end_all() == `<r><!--c--><a/><?xml-stylesheet href="s"?>x<b/><b/></r>`
+}
+
 fn indented(root: Name) -> Writer {
   var writer = Writer(indent: "  ")
   writer.start(root)

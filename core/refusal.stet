@@ -30,6 +30,9 @@ pub table Flaw        | description: Str {
   undeclared_prefix   | "a prefix that it doesn't declare"
   bad_declaration     | "a namespace declaration that XML forbids"
   duplicate_attribute | "a duplicate attribute"
+  no_root             | "an XML declaration, but ends with no root element"
+  second_root         | "an XML declaration, but a second root element"
+  text_outside_root   | "an XML declaration, but text outside the root element"
 }
 
 pub Refusal is Shown {
