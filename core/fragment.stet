@@ -40,6 +40,9 @@ pub type Fragment {
 pub fn Fragment.parse(xml: Str) -> Fragment fails Refusal {
   claim terminates
   claim if standard.has_forbidden(xml) { fails }
+  claim if succeeds and standard.has_xml_declaration(xml) {
+    result.root_count == 1 and not result.has_outer_text
+  }
 
   reader = Reader(xml)
   if reader.has_xml_declaration {

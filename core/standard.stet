@@ -30,6 +30,12 @@ pub spec fn is_name_char(code: Int) -> Bool {
     or code is 0x2D | 0x2E | 0x30..=0x39 | 0xB7 | 0x300..=0x36F | 0x203F..=0x2040
 }
 
+// Whether this begins as production 23 does, after any byte order mark.
+pub spec fn has_xml_declaration(xml: [u8]) -> Bool {
+  rest = if xml.starts_with("\u{feff}") { xml[3..] } else { xml }
+  rest.starts_with("<?xml") and rest.get(5) is some(0x20 | 0x9 | 0xD | 0xA)
+}
+
 // Production 4 of Namespaces: a name without a colon.
 pub spec fn is_ncname(text: [u8]) -> Bool {
   codes = utf8_chars(text)

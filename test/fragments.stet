@@ -50,6 +50,32 @@ fn any_document(edit rng: Rng) -> Text {
   xml
 }
 
+const only_in_root: List<Text> = [
+  "x",
+  "\u{a0}",
+  "\u{feff}",
+  "&#32;",
+  "&amp;",
+  "<![CDATA[]]>",
+  "<![CDATA[ ]]>",
+]
+
+// Returns a declaration and content that may have any number of roots, or text, or be cut short.
+fn any_declared_content(edit rng: Rng) -> Text {
+  var content = ""
+  for _ in 0..rng.below(6) {
+    content.add(match rng.below(7) {
+      0 => pick(edit rng, only_in_root)
+      1 => any_content(edit rng)
+      2 | 3 => pick(edit rng, ["<a/>", "<a> <b/>c</a>"])
+      else => pick(edit rng, beside_root)
+    })
+  }
+
+  size = if rng.below(4) == 0 { rng.below(content.size + 1) } else { content.size }
+  pick(edit rng, xml_declarations) + content.first_bytes(size)
+}
+
 // Returns a document whose root has random bindings and holds the fragment.
 fn hosted(edit rng: Rng, fragment: Fragment) -> Text {
   var writer = Writer()
@@ -104,4 +130,7 @@ fn main() {
 
   documents = List.filled_by(5000, _ => any_document(edit rng))
   compare(edit rng, documents, expat.parse_all(documents))
+
+  declared = List.filled_by(10_000, _ => any_declared_content(edit rng))
+  compare(edit rng, declared, expat.parse_all(declared))
 }
