@@ -23,7 +23,8 @@
 - Empty text or an empty fragment counts as content, so no attribute may follow it, and the element is written as `<a></a>`.
 - A fragment is XML text, from another Writer or from any other program.
 - A fragment's byte order mark and XML declaration are dropped, whatever that says. The declaration only has to hold well-formed attributes, and their names aren't checked.
-- A fragment's whitespace is kept, but for that around the root of a whole document that has an XML declaration, and that beside children that are laid out. Without a declaration, `<b/>` and a line break is content, and not a document.
+- A fragment with an XML declaration that isn't a whole document is refused at the byte where its first stray text or its second root begins, or else at its end if it has no root. Text begins with any whitespace that leads up to it. Any other flaw is reported first, even a later one.
+- A fragment's whitespace is kept, but for that around the root of one that has an XML declaration, and that beside children that are laid out. Without a declaration, `<b/>` and a line break is content, and not a document.
 - A fragment's references and CDATA sections are text even if they're blank, so they can't be spliced outside the root.
 
 ### A name as text
@@ -39,5 +40,5 @@
 - Any other element is laid out from its first child on. Each element, comment and processing instruction directly inside it begins a line, with one indent for each element around it, and its end tag gets a line level with its start tag. Line breaks are line feeds, and no tag is wrapped.
 - Text in an element that's already laid out is refused, even if it's empty or blank. If it has a forbidden character, it's refused for that.
 - A fragment whose top level has children, and at most plain whitespace beside them, counts as those children. Unless it's in inline content, each gets a line, and that whitespace is dropped. Nothing changes inside its elements.
-- An empty fragment closes the start tag, but is neither text nor a child. One with only a byte order mark or an XML declaration is empty too. Any other fragment is text, even an empty CDATA section.
+- An empty fragment closes the start tag, but is neither text nor a child. One with only a byte order mark is empty too. Any other fragment is text, even an empty CDATA section.
 - Outside the root, a line feed follows the root, and each comment or processing instruction.

@@ -131,7 +131,15 @@ Nothing is added or dropped inside a fragment's elements. A fragment with only p
 - A name in no namespace gets `xmlns=""` where it needs it, even inside a value or as an element's first content.
 
 ## Fragments
-A fragment is any well-formed mix of elements, text, comments and processing instructions, or a whole document without a DOCTYPE, such as another Writer's. It has to declare its own prefixes, and it keeps them, so the names in its values keep their meaning. Declarations that are already in scope are left out, and your default namespace doesn't leak in. Its exact bytes aren't kept: CDATA becomes escaped text, for instance. A document that begins with `<?xml … ?>` loses that, whatever it says, and the whitespace around its root. Any other whitespace is kept as text, unless it's beside children that are laid out. That includes the line feed that ends an indented document with no `<?xml … ?>`.
+A fragment is any well-formed mix of elements, text, comments and processing instructions, or a whole document without a DOCTYPE, such as another Writer's. It has to declare its own prefixes, and it keeps them, so the names in its values keep their meaning. Declarations that are already in scope are left out, and your default namespace doesn't leak in. Its exact bytes aren't kept: CDATA becomes escaped text, for instance. A document that begins with `<?xml … ?>` loses that, and the whitespace around its root. Any other whitespace is kept as text, unless it's beside children that are laid out. That includes the line feed that ends an indented document with no `<?xml … ?>`.
+
+A fragment that begins with `<?xml … ?>`, after any byte order mark, has to be a whole document: one root element, with only plain whitespace, comments and processing instructions beside it. If it has no root, or anything else beside it, even a blank reference or an empty CDATA section, it's refused as malformed. The refusal says what's wrong, and at which byte.
+
+**Without a declaration, a broken file can pass for content.** `Bad Gateway` is text, and an empty file is an empty fragment. If you expect one whole document, check for it:
+```stet
+fragment = Fragment.parse(xml)
+is_document = fragment.root_count == 1 and not fragment.has_outer_text
+```
 
 A fragment inherits your document's xml:lang, xml:space and xml:base, and any prefix that only its values use and that it never declares. So an English fragment with no xml:lang is French inside `<a xml:lang="fr">`.
 
@@ -145,7 +153,7 @@ These hold for calls that return. The claims take what XML allows from core/stan
 - **Text.** Each call adds exactly the markup for what you gave it, and any line breaks and indents that are due. Escaped text, values and namespace names hold no markup, and read back exactly.
 - **Drains.** A drain returns the finished output, and makes no difference to what later calls accept or write. So the chunks add up to the same document (proved.stet).
 - **Indenting.** An element is inline or laid out just as described above, and never changes from one to the other. Text only goes into an inline element. An indent adds nothing but whitespace, and only outside the root or directly inside a laid-out element. It drops nothing, except from a fragment. Compared with a writer that has no indent, it refuses nothing but text in a laid-out element, leaves the same prefixes in scope, and writes text and inline content alike (proved.stet).
-- **Fragments.** `Fragment.parse` always ends, refuses a forbidden character, and never turns a reference such as `&#0;` into one.
+- **Fragments.** `Fragment.parse` always ends, refuses a forbidden character, and never turns a reference such as `&#0;` into one. If it accepts a fragment that begins with an XML declaration, it has counted one root and found no text beside it. Finding roots and text is only tested.
 
 Where the proofs stop:
 - They cover one name, value or tag at a time, so keeping a name apart from the text beside it is up to you. No proof parses a whole document.
@@ -159,6 +167,6 @@ Where the proofs stop:
 - That a namespace in scope is reused, and that `declare` brings one into scope.
 - When a wish to be the default namespace is granted, which prefix is invented, and which `Refusal` a call fails with.
 
-The scripts in test/ have Expat, by way of Python 3, read back 30,000 random documents. Half have fragments among the calls, and a third have names as text. Half are indented, and are also compared with what the same calls give without an indent. Expat also judges 45,000 random fragments, 5,000 of them whole documents. The scripts write documents that are 200,000 elements long, 200,000 deep (or 20,000 if they're laid out) and 200,000 attributes wide, and one with 400,000 names as text. They check that 20,000 bindings in scope don't make an element slow to write.
+The scripts in test/ have Expat, by way of Python 3, read back 30,000 random documents. Half have fragments among the calls, and a third have names as text. Half are indented, and are also compared with what the same calls give without an indent. Expat also judges 55,000 random fragments, 15,000 of them with an XML declaration. The scripts write documents that are 200,000 elements long, 200,000 deep (or 20,000 if they're laid out) and 200,000 attributes wide, and one with 400,000 names as text. They check that 20,000 bindings in scope don't make an element slow to write.
 
 Your release proves some of the package's claims again, so your first one takes longer. test/release.py adds the package to new projects, and releases each whole example above and a program that makes every call. slow/release.py, which is run by hand after a proof changes, releases each call alone, with no cache.

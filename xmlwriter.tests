@@ -138,6 +138,8 @@ test "calls that are out of order are refused" {
 
 test "a refusal says what was wrong" {
   expect "{Refusal.malformed_fragment(:doctype, 7)}" == "the fragment has a DOCTYPE at byte 7"
+  expect "{Refusal.malformed_fragment(:second_root, 25)}"
+    == "the fragment has an XML declaration, but a second root element at byte 25"
   expect "{Refusal.forbidden_character('\u{1b}')}" == "XML forbids the character U+001B"
   expect "{Refusal.duplicate_attribute(orders.name("id"))}"
     == `the element already has the attribute {urn:orders}id`
@@ -346,6 +348,14 @@ test "a fragment without an XML declaration needn't be a document" {
   writer.splice(Fragment.parse("\u{feff}"))
   writer.splice(Fragment.parse(`<?xml-stylesheet href="s"?>x<b/><b/>`))
   expect writer.end_all() == `<r><!--c--><a/><?xml-stylesheet href="s"?>x<b/><b/></r>`
+}
+
+test "README.md's check for a whole document agrees with what a declaration demands" {
+  items = ["", " ", "<a/>", "<!--c-->", "<?p?>", "Bad Gateway", "&#32;", "<![CDATA[]]>"]
+  xml = "{each(items)}{each(items)}"
+  fragment = Fragment.parse(xml)
+  expect (fragment.root_count == 1 and not fragment.has_outer_text)
+    == (refusal_of("{declaration}{xml}") is none)
 }
 
 fn indented(root: Name) -> Writer {
@@ -610,7 +620,7 @@ test "a fragment with text at its top level, or only whitespace, counts as text"
 }
 
 test "an empty fragment closes the start tag, but is neither text nor a child" {
-  empty = Fragment.parse(each("", "\u{feff}", `<?xml version="1.0"?>`))
+  empty = Fragment.parse(each("", "\u{feff}"))
   var ended = indented(Name("a"))
   ended.splice(empty)
   expect ended.start(Name("1x")) fails :invalid_name(_)

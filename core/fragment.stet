@@ -9,7 +9,7 @@ import ./refusal { Refusal }
 import ./scope { Binding, Scope }
 import ./standard
 import ./syntax { add_attribute, add_declaration }
-import ./tokens { RawName, RawTag, Reader }
+import ./tokens { RawName, RawTag, Reader, Token }
 
 // A declaration that's only written if the document lacks it, and the markup that leads up to it.
 data Piece { markup: Text, binding: Binding }
@@ -35,8 +35,8 @@ pub type Fragment {
 // and to declare the prefixes that it uses, since a document may not have given out those that its
 // caller preferred.
 //
-// A whole document that begins with an XML declaration loses the whitespace around its root, which
-// is only layout there, and would become text inside an element.
+// One that begins with an XML declaration has to be a whole document. It loses the whitespace
+// around its root, which is only layout there, and would become text inside an element.
 pub fn Fragment.parse(xml: Str) -> Fragment fails Refusal {
   claim terminates
   claim if standard.has_forbidden(xml) { fails }
@@ -44,30 +44,28 @@ pub fn Fragment.parse(xml: Str) -> Fragment fails Refusal {
     result.root_count == 1 and not result.has_outer_text
   }
 
-  reader = Reader(xml)
-  if reader.has_xml_declaration {
-    // Other content can have a declaration too, and is read again, since its whitespace is text.
-    document = read_fragment(reader, keeps_outer_space: false)
-    if document.root_count == 1 and not document.has_outer_text { return document }
-  }
-
-  read_fragment(reader, keeps_outer_space: true)
-}
-
-fn read_fragment(reader: Reader, keeps_outer_space: Bool) -> Fragment fails Refusal {
-  var parser = Parser { reader }
+  var parser = Parser { reader: Reader(xml) }
   parser.bind("xml", xml_uri)
+  is_document = parser.reader.has_xml_declaration
+  var stray: Refusal? = none  // Blames the first item that a document can't have beside its root.
   var start = next_place(parser.fragment)  // Where the top-level item that's being read began.
   while parser.reader.next() is some(token) {
     decreases parser.reader.unread_size()
+    invariant if is_document and stray is none {
+      parser.fragment.root_count <= 1 and not parser.fragment.has_outer_text
+    }
 
-    if parser.open.is_empty() { start = next_place(parser.fragment) }
+    if parser.open.is_empty() {
+      start = next_place(parser.fragment)
+      if is_document and stray is none { stray = parser.refusal_beside_root(token) }
+    }
+
     is_markup = token is not :text(_) | :space(_)
     match token {
       :start(tag) => parser.start(tag)
       :end(spelling) => parser.end(spelling)
       :text(text) => parser.text(text)
-      :space(space) => if keeps_outer_space or not parser.open.is_empty() {
+      :space(space) => if not is_document or not parser.open.is_empty() {
         parser.fragment.tail.add(space)
       }
       :comment_or_instruction(markup) => parser.fragment.tail.add(markup)
@@ -79,6 +77,8 @@ fn read_fragment(reader: Reader, keeps_outer_space: Bool) -> Fragment fails Refu
   }
 
   if not parser.open.is_empty() { fail parser.reader.malformed(:unclosed_element) }
+  if stray is some(refusal) { fail refusal }
+  if is_document and parser.fragment.root_count == 0 { fail parser.reader.malformed(:no_root) }
   parser.fragment
 }
 
@@ -245,6 +245,15 @@ fn Parser.end(edit self, spelling: Str) fails Refusal {
 fn Parser.text(edit self, text: Str) {
   if @open.is_empty() { @fragment.has_outer_text = true }
   syntax.add_text(edit @fragment.tail, text)
+}
+
+// Returns why a document can't have this token next at its top level, if it can't.
+fn Parser.refusal_beside_root(self, token: Token) -> Refusal? {
+  match token {
+    :text(_) => @reader.malformed(:text_outside_root)
+    :start(_) if @fragment.root_count > 0 => @reader.malformed(:second_root)
+    else => none
+  }
 }
 
 // Checks that every prefix is declared, and that no two attributes have the same full name.

@@ -36,10 +36,10 @@ test "whitespace is kept, but for that around the root of a declared document" {
   root = "<a xmlns='D'> </a>"
   expect spliced("{declaration}\n<!--b-->\r\n{root}\n") == "<!--b--><a> </a>"
   expect spliced(" {root}\r\n") == " <a> </a>\n"
-  expect spliced("{declaration} ") == " "
-  expect spliced("{declaration}{root} {root}") == "<a> </a> <a> </a>"
-  expect spliced("{declaration} {root}b") == " <a> </a>b"
-  expect spliced("{declaration} {root}{each("&#32;", "<![CDATA[ ]]>")}") == " <a> </a> "
+  expect spliced(" ") == " "
+  expect spliced("{root} {root}") == "<a> </a> <a> </a>"
+  expect spliced(" {root}b") == " <a> </a>b"
+  expect spliced(" {root}{each("&#32;", "<![CDATA[ ]]>")}") == " <a> </a> "
 }
 
 test "tags have to nest" {

@@ -30,6 +30,10 @@ const name_end = ascii_set(" \t\n\r/>=")
 
 // Skips a byte order mark and an XML declaration, so that a whole document can be a fragment.
 pub fn Reader.new(xml: Str) -> Reader fails Refusal {
+  claim if succeeds {
+    result.has_xml_declaration == standard.has_xml_declaration(xml)
+  }
+
   check_characters(xml)
   rest = xml.trim_prefix("\u{feff}")
   var reader = Reader { size: xml.size, rest, token_start: xml.size - rest.size }
