@@ -836,6 +836,27 @@ test "a list can mix namespaces that are declared first, and no namespace too" {
       + `n:Camera ns2:Device Plain</ns1:Types></a>`
 }
 
+test "declaring no namespace clears the default, even if it prefers a prefix" {
+  var writer = started(Namespace("urn:x", "").name("r"))
+  writer.start(Namespace("urn:x", "").name("T"))
+  writer.declare(Namespace("", "p"))
+  writer.text(" ")
+  writer.name_text(Namespace("", "p").name("A"))
+  expect writer.end_all() == `<r xmlns="urn:x"><ns1:T xmlns="" xmlns:ns1="urn:x"> A</ns1:T></r>`
+}
+
+test "declaring no namespace leaves its prefix free, but that has to be valid" {
+  var writer = started(Namespace("urn:x", "").name("Types"))
+  expect writer.declare(Namespace("", "1")) fails :invalid_name("1")
+  writer.declare(Namespace("", "n"))
+  writer.declare(net)
+  writer.name_text(net.name("Camera"))
+  writer.text(" ")
+  writer.name_text(Namespace("", "n").name("Local"))
+  expect writer.end_all()
+    == `<ns1:Types xmlns:n="urn:net" xmlns:ns1="urn:x">n:Camera Local</ns1:Types>`
+}
+
 test "the refusal of a name that comes too late says how to avoid it" {
   expect "{Refusal.namespace_not_in_scope(net.name("b"))}"
     == `the start tag is already written, without what the name {urn:net}b needs: `
