@@ -51,6 +51,11 @@ pub type Writer {
     if @open.size > old @open.size { @has_opened(old self, none) }
   }
 
+  // Each namespace that was declared on it is then in scope, so `name_text` won't refuse it.
+  claim every pub method {
+    if @open.size > old @open.size { @has_met_requests(old self) }
+  }
+
   // A refused call changes nothing.
   claim every pub method {
     if fails { identical(self, old self) }

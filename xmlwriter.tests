@@ -771,13 +771,17 @@ test "names mix with text and children, and a drain doesn't hold them back" {
   expect writer.end_all() == "<n:c></n:c>xmlns&amp;xml:langn:d</a>\n"
 }
 
+const clashing_namespaces: List<Namespace> = ["", "urn:page", "A"].flat_map(uri => [
+  Namespace(uri),
+  Namespace(uri, ""),
+  Namespace(uri, "p"),
+  Namespace(uri, "ns1"),
+])
+
 test "a name as text is declared and spelled just as a last value would be" {
-  uris: List<Text> = ["", page.uri, "A"]
-  prefixes: List<Text?> = [none, "", "p", "ns1"]
-  namespaces = List.filled_by(12, at => Namespace { uri: uris[at / 4], prefix: prefixes[at % 4] })
-  for element in namespaces {
-    for other in namespaces {
-      for wanted in namespaces {
+  for element in clashing_namespaces {
+    for other in clashing_namespaces {
+      for wanted in clashing_namespaces {
         var in_value = started(page.name("a"))
         in_value.start(element.name("b"))
         in_value.name_attribute(Name("c"), other.name("d"))
@@ -855,6 +859,48 @@ test "declaring no namespace leaves its prefix free, but that has to be valid" {
   writer.name_text(Namespace("", "n").name("Local"))
   expect writer.end_all()
     == `<ns1:Types xmlns:n="urn:net" xmlns:ns1="urn:x">n:Camera Local</ns1:Types>`
+}
+
+test "a declared namespace serves its element's text, whatever is preferred" {
+  for outer in clashing_namespaces {
+    for element in clashing_namespaces {
+      for first in clashing_namespaces {
+        for second in clashing_namespaces {
+          var writer = started(outer.name("a"))
+          writer.start(element.name("b"))
+          writer.declare(first)
+          writer.declare(second)
+          writer.element(Namespace("urn:child", "").name("c"), "")
+          for wanted in clashing_namespaces {
+            if wanted.uri == first.uri or wanted.uri == second.uri {
+              writer.name_text(wanted.name("d"))
+            }
+          }
+
+          expect writer.drain().ends_with("d")
+        }
+      }
+    }
+  }
+}
+
+test "declaring no namespace does the same, whatever it prefers" {
+  prefix = each("", "p", "ns1", "xml", "xmlns")
+  for outer in clashing_namespaces {
+    for element in clashing_namespaces {
+      for other in clashing_namespaces {
+        documents = [Namespace(""), Namespace("", prefix)].map(declared => {
+          var writer = started(outer.name("a"))
+          writer.start(element.name("b"))
+          writer.declare(declared)
+          writer.declare(other)
+          writer.end_all()
+        })
+
+        expect documents[0] == documents[1]
+      }
+    }
+  }
 }
 
 test "the refusal of a name that comes too late says how to avoid it" {

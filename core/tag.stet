@@ -67,6 +67,7 @@ pub fn Tag.write(self, edit scope: Scope, edit out: Text, text_name: read Name? 
   claim out == old out + @markup(result.frame.declared, scope)
   claim result.spelling == @spelling(scope)
   claim @reads_back(scope)
+  claim @has_requests_in(scope)
   claim if text_name is some(name) { is_in_scope(scope, name, true) }
   claim every prefix: Text {
     scope.resolve(prefix) == result.frame.inside(prefix, (old scope).resolve(prefix))
@@ -137,6 +138,7 @@ fn Tag.used(self, text_name: read Name?) -> List<Use> {
 
   claim every use in result { is_valid_namespace(use.namespace) }
   claim is_used(result, @name, true)
+  claim every namespace in @requested { serves_text(result, namespace.uri) }
   claim every _, attribute in @attributes { is_used(result, attribute.name, false) }
   claim every _, attribute in @attributes { is_value_used(result, attribute.value) }
   claim if text_name is some(name) { is_used(result, name, true) }

@@ -21,6 +21,15 @@ pub spec fn Tag.adds_request(self, before: Tag, namespace: Namespace) -> Bool {
     and identical(@attributes, before.attributes)
 }
 
+pub spec fn Tag.has_request(self, uri: Str) -> Bool {
+  any namespace in @requested { namespace.uri == uri }
+}
+
+// Whether a name as text can be spelled in each namespace that was given to `declare`.
+pub spec fn Tag.has_requests_in(self, scope: Scope) -> Bool {
+  every namespace in @requested { scope.prefix_for(namespace.uri, true) is not none }
+}
+
 pub spec fn Tag.spelling(self, scope: Scope) -> [u8] { spelled(scope, @name, true) }
 
 // The text of a start tag, but for its closing > or />, given the scope inside its element.
@@ -116,6 +125,13 @@ pub spec fn Tag.has_space_preserve(self, scope: Scope) -> Bool {
 spec fn is_used(used: [Use], name: Name, follows_default: Bool) -> Bool {
   any use in used {
     use.namespace.uri == name.namespace.uri and use.follows_default == follows_default
+  }
+}
+
+// Text can use any prefix, but no prefix can stand for no namespace.
+spec fn serves_text(used: [Use], uri: Str) -> Bool {
+  any use in used {
+    use.namespace.uri == uri and (use.follows_default or uri != "")
   }
 }
 

@@ -74,6 +74,14 @@ spec fn Writer.has_opened(self, before: Writer, text_name: read Name?) -> Bool {
     and element.spelling == tag.spelling(entered.scope)
 }
 
+// Whether each namespace that was declared on the start tag that was open is now in scope.
+spec fn Writer.has_met_requests(self, before: Writer) -> Bool {
+  tag = before.pending else return false
+  every uri: Text {
+    if tag.has_request(uri) { @has_in_scope(uri) }
+  }
+}
+
 spec fn Writer.adds_attribute(self, before: Writer, name: Name, value: [Part]) -> Bool {
   identical(self, Writer { ..before, pending: @pending })
     and @pending is some(tag)

@@ -105,6 +105,7 @@ type Content = undecided | inline | laid_out
 type Model {
   indent: Indent?,
   open: List<Content> = [],
+  declared: List<List<Text>> = [],  // The namespaces that each open element was asked to declare.
   events: List<Text> = [],
   depth: Int = 0,
   has_root: Bool = false,
@@ -129,6 +130,7 @@ fn Model.make(edit self, call: Call) -> Bool {
       @has_root = true
       @begin_child()
       @open.push(if @is_inline() { :inline } else { :undecided })
+      @declared.push([])
       @events.push("start {full(name)}")
       @depth += 1
       @attributes = List<Text>()
@@ -151,6 +153,7 @@ fn Model.make(edit self, call: Call) -> Bool {
     :end => {
       if @depth == 0 { return false }
       if @open.pop() == :laid_out { @begin_line() }
+      _ = @declared.pop()
       @events.push("end")
       @depth -= 1
       @attributes = none
@@ -165,7 +168,10 @@ fn Model.make(edit self, call: Call) -> Bool {
       return is_valid(value) and @make(:attribute(name, "name({full(value)})"))
     :path_value(name, value) =>
       return is_valid(value) and @make(:attribute(name, "path({full(value)})"))
-    :declare(namespace) => return @attributes is not none and not bad_namespaces.has(namespace)
+    :declare(namespace) => {
+      if @attributes is none or bad_namespaces.has(namespace) { return false }
+      @declared[@declared.size - 1].push(namespace.uri)
+    }
     :space(text, local) => return @make(:attribute(xml_namespace.name("space"), text + local))
     :keep_inline => {
       if @attributes is none { return false }
@@ -188,6 +194,12 @@ fn Model.make(edit self, call: Call) -> Bool {
   }
 
   true
+}
+
+// The model can't tell all that's in scope, but only a closed start tag can leave a name out of it,
+// and never one whose namespace it was asked to declare.
+fn Model.may_lack(self, name: Name) -> Bool {
+  @attributes is none and @declared.last() is some(asked) and not asked.has(name.namespace.uri)
 }
 
 fn Model.is_inline(self) -> Bool { @indent is none or @open.has(:inline) }
@@ -256,9 +268,7 @@ fn write_document(seed: Int, samples: [Sample], indent: Indent?, has_names: Bool
   var model = Model { indent }, xml = ""
   for call in calls {
     refusal = make(edit writer, call)
-
-    // The model can't tell what's in scope, but only a closed start tag can leave a name out of it.
-    if refusal is some(:namespace_not_in_scope(_)) and model.attributes is none { continue }
+    if refusal is some(:namespace_not_in_scope(name)) and model.may_lack(name) { continue }
 
     is_accepted = model.make(call)
     if (refusal is none) != is_accepted { panic("seed {seed}: wrong verdict on {call}") }
