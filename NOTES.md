@@ -12,12 +12,13 @@
 6. The chunks add up to the same document, whenever I drain them.
 7. Indenting never changes my data. The calls that are accepted give the same document as without an indent, but for whitespace outside the root, and directly inside laid-out elements, which hold no other text. That whitespace is the only exception to rules 4 and 5.
 8. A program that uses the package can be released, whichever calls it makes, with no extra step.
+9. Once I've declared a namespace on an element, a name in it is never refused as that element's text for being out of scope, whatever either prefers.
 
 ## Other rules
 - The output is XML 1.0 (fifth edition) with Namespaces 1.0. Every name that it allows is written, even one such as `ș` that some older parsers can't read.
 - A binding is a prefix with its namespace. The writer's own calls reuse a namespace under whatever prefix it has. A fragment keeps its own prefixes, even for a namespace that's in scope under another.
 - Where preferences clash on one tag, the element's wins, then those given to `declare`, then the attributes', then those of names inside values, and then that of a name that's the element's first content. Among those of one kind, the earliest wins. That goes for two preferences for one namespace too.
-- The writer's own calls never rebind a prefix that's in scope. They replace the default namespace only if no name on the tag relies on it, or to clear it for a name in no namespace. A namespace that's given to `declare` without a prefix counts as such a name, and so does a name that's the element's first content.
+- The writer's own calls never rebind a prefix that's in scope. They replace the default namespace only if no name on the tag relies on it, or to clear it for a name in no namespace. A namespace that's given to `declare` without a prefix counts as such a name, as does no namespace with any prefix, and a name that's the element's first content.
 - Preferring xml or xmlns for another namespace counts as a clash. A preferred prefix that isn't a valid name is refused, even if it wouldn't have been used.
 - Namespace names are compared exactly, and aren't checked to be URIs.
 - Empty text or an empty fragment counts as content, so no attribute may follow it, and the element is written as `<a></a>`.
@@ -29,7 +30,7 @@
 
 ### A name as text
 - `name_text` spells a name as `name_attribute` spells its value, and writes nothing around it. It counts as text, so no attribute may follow it, and it makes its element inline.
-- If it's the element's first content, the start tag declares what it needs. After any content, even empty text or an empty fragment, it's refused unless its namespace is in scope, whether or not anything has been drained. A name in no namespace is then refused if there's a default namespace. `declare(Namespace(""))` clears that beforehand, but not if it prefers a prefix.
+- If it's the element's first content, the start tag declares what it needs. After any content, even empty text or an empty fragment, it's refused unless its namespace is in scope, whether or not anything has been drained. A name in no namespace is then refused if there's a default namespace. Declaring no namespace clears that beforehand, whatever prefix it prefers, and leaves that prefix free.
 - It's refused first for being invalid or reserved, then for being outside the root or in a laid-out element, and last for its namespace not being in scope.
 
 ### With an indent

@@ -128,7 +128,7 @@ Nothing is added or dropped inside a fragment's elements. A fragment with only p
 - A namespace that's in scope is reused, whatever you prefer. An attribute can't use the default namespace, so that may get a prefix too.
 - Otherwise it gets your prefix if that's free, or else the first free one of ns1, ns2 and so on. So pass a name inside a value or in text as a Name, and never spell out its prefix yourself.
 - Where preferences clash on a tag, the element's name ranks first, then what you `declare`, then attributes' names, then names inside values, and last a name as text. Among those of one kind, the earliest wins.
-- A name in no namespace gets `xmlns=""` where it needs it, even inside a value or as an element's first content.
+- A name in no namespace gets `xmlns=""` where it needs it, even inside a value or as an element's first content. Declaring no namespace does that too. No prefix can stand for it, so one that it prefers is left free.
 
 ## Fragments
 A fragment is any well-formed mix of elements, text, comments and processing instructions, or a whole document without a DOCTYPE, such as another Writer's. It has to declare its own prefixes, and it keeps them, so the names in its values keep their meaning. Declarations that are already in scope are left out, and your default namespace doesn't leak in. Its exact bytes aren't kept: CDATA becomes escaped text, for instance. A document that begins with `<?xml … ?>` loses that, and the whitespace around its root. Any other whitespace is kept as text, unless it's beside children that are laid out. That includes the line feed that ends an indented document with no `<?xml … ?>`.
@@ -148,7 +148,7 @@ These hold for calls that return. The claims take what XML allows from core/stan
 
 - **Refusals.** The writer refuses each of these, and nothing else: a forbidden character, an invalid or reserved name or namespace, a duplicate attribute, a second root, text in an element that's laid out, a name as text whose namespace isn't in scope once the start tag is written, and a call that's out of order. A refused call leaves the writer exactly as it was, its layout included.
 - **Names.** Each element, attribute, name inside a value and name as text reads back with the namespace and the local name that you gave, under the declarations in force where it's written. No two attributes of a tag are spelled alike, and none is spelled as a declaration. An end tag is spelled as its start tag was.
-- **Declarations.** A tag declares only what XML allows, and no prefix twice. It never repeats a declaration that's already in force. Ending an element restores what every prefix means.
+- **Declarations.** A tag declares only what XML allows, and no prefix twice. It never repeats a declaration that's already in force. Each namespace that you `declare` is in scope for that element's text, whatever is preferred. Ending an element restores what every prefix means.
 - **Preferences.** A namespace that isn't in scope gets the prefix that you preferred, if that's free, and nothing that ranks higher on the tag has the same namespace or wants the same prefix. Collecting a tag's preferences, and ranking them as under Prefixes, is only tested.
 - **Text.** Each call adds exactly the markup for what you gave it, and any line breaks and indents that are due. Escaped text, values and namespace names hold no markup, and read back exactly.
 - **Drains.** A drain returns the finished output, and makes no difference to what later calls accept or write. So the chunks add up to the same document (proved.stet).
@@ -164,7 +164,7 @@ Where the proofs stop:
 ## What's only tested
 - That a whole document is well-formed, including its `<?xml … ?>` declaration.
 - The rest of reading and rewriting a fragment: which ones are well-formed, that they keep their meaning, and that they repeat no binding.
-- That a namespace in scope is reused, and that `declare` brings one into scope.
+- That a namespace in scope is reused, and that declaring no namespace does the same whatever it prefers.
 - When a wish to be the default namespace is granted, which prefix is invented, and which `Refusal` a call fails with.
 
 The scripts in test/ have Expat, by way of Python 3, read back 30,000 random documents. Half have fragments among the calls, and a third have names as text. Half are indented, and are also compared with what the same calls give without an indent. Expat also judges 55,000 random fragments, 15,000 of them with an XML declaration. The scripts write documents that are 200,000 elements long, 200,000 deep (or 20,000 if they're laid out) and 200,000 attributes wide, and one with 400,000 names as text. They check that 20,000 bindings in scope don't make an element slow to write.

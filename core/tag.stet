@@ -146,7 +146,9 @@ fn Tag.used(self, text_name: read Name?) -> List<Use> {
   var used: List<Use> = [Use { namespace: @name.namespace, follows_default: true }]
   for namespace in @requested {
     // A caller who names a prefix may want it for attributes, which the default wouldn't serve.
-    used.push(Use { namespace, follows_default: namespace.prefix is none | some("") })
+    // But no prefix can stand for no namespace.
+    follows_default = namespace.prefix is none | some("") or namespace.uri == ""
+    used.push(Use { namespace, follows_default })
   }
 
   for _, attribute in @attributes {
