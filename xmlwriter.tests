@@ -358,6 +358,21 @@ test "README.md's check for a whole document agrees with what a declaration dema
     == (refusal_of("{declaration}{xml}") is none)
 }
 
+test "an XML 1.1 fragment is refused for a line end that 1.0 lacks" {
+  line_end = each("\u{85}", "\u{2028}")
+  expect refusal_of(`<?xml version="1.1"?><b>x` + line_end + "y</b>")
+    == Refusal.malformed_fragment(:xml_1_1_line_end, 25)
+  expect refusal_of(`<?xml version='1.1'?><b k="x` + line_end + `y"/>`)
+    == Refusal.malformed_fragment(:xml_1_1_line_end, 28)
+}
+
+test "such a character is kept if it's a reference, or if the fragment is XML 1.0" {
+  var writer = started(Name("r"))
+  writer.splice(Fragment.parse(`<?xml version="1.1"?><b>x&#x85;y</b>`))
+  writer.splice(Fragment.parse("{declaration}<c>x\u{85}y</c>"))
+  expect writer.end_all() == "<r><b>x\u{85}y</b><c>x\u{85}y</c></r>"
+}
+
 fn indented(root: Name) -> Writer {
   var writer = Writer(indent: "  ")
   writer.start(root)

@@ -34,6 +34,7 @@ pub table Flaw        | description: Str {
   no_root             | "an XML declaration, but ends with no root element"
   second_root         | "an XML declaration, but a second root element"
   text_outside_root   | "an XML declaration, but text outside the root element"
+  xml_1_1_line_end    | "a line end that only XML 1.1 has (U+0085 or U+2028)"
 }
 
 pub Refusal is Shown {
