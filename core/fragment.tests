@@ -105,3 +105,58 @@ test "a refusal gives the kind and the place of the token that's damaged" {
     before += token
   }
 }
+
+const declarations_of_1_1: List<Text> = [
+  `<?xml version="1.1"?>`,
+  "\u{feff}<?xml\tversion = '1.1' encoding='UTF-8' ?>",
+  "<?xml encoding='UTF-8' version='1.1'?>",
+]
+
+const other_beginnings: List<Text> = [
+  "",
+  `<?xml version="1.0"?>`,
+  "<?xml version='1.10'?>",
+  "<?xml version='1.2' encoding='1.1'?>",
+  "<?xml-model version='1.1'?>",
+]
+
+fn undeclared_sample() -> Text { sample[1..].map(((token, _)) => token).join("") }
+
+test "XML 1.1's line ends are refused wherever they are in a 1.1 fragment" {
+  declaration = each(declarations_of_1_1)
+  line_end = each("\u{85}", "\u{2028}")
+  xml = declaration + undeclared_sample()
+  for size in declaration.size..=xml.size {
+    head = xml.first_bytes(size)
+    damaged = "{head}{line_end}{xml[head.size..]}"
+
+    // Where the character breaks a token, that's still what is blamed.
+    var expected = Refusal.malformed_fragment(:xml_1_1_line_end, head.size)
+    _ = Fragment.parse(damaged[declaration.size..]) catch :malformed_fragment(flaw, at) {
+      expected = :malformed_fragment(flaw, declaration.size + at)
+    }
+
+    var refused: Refusal? = none
+    _ = Fragment.parse(damaged) catch e { refused = e }
+    expect refused == expected
+  }
+}
+
+test "the first of XML 1.1's line ends is blamed, even inside the declaration" {
+  both = each("\u{85}\u{2028}", "\u{2028}\u{85}")
+  expect spliced("<?xml version='1.1' a='{both}'?><b/>") fails :malformed_fragment(
+    :xml_1_1_line_end,
+    23,
+  )
+}
+
+test "a 1.1 fragment keeps references to them, and characters that share their bytes" {
+  alike = "Å…¨\u{a0}\u{2029}\u{1028}"
+  expect spliced("{each(declarations_of_1_1)}<a xmlns='D' b='&#133;'>&#x2028;{alike}</a>")
+    == "<a b=\"\u{85}\">\u{2028}{alike}</a>"
+}
+
+test "any other fragment keeps them as they are" {
+  content = "version=\"1.1\" b=\"\u{2028}\">\u{85}\u{2028}</a>"
+  expect spliced("{each(other_beginnings)}<a {content}").ends_with(content)
+}
