@@ -23,7 +23,8 @@
 - Namespace names are compared exactly, and aren't checked to be URIs.
 - Empty text or an empty fragment counts as content, so no attribute may follow it, and the element is written as `<a></a>`.
 - A fragment is XML text, from another Writer or from any other program.
-- A fragment's byte order mark and XML declaration are dropped, whatever that says. The declaration only has to hold well-formed attributes, and their names aren't checked.
+- A fragment's byte order mark and XML declaration are dropped. The declaration only has to hold well-formed attributes, and their names aren't checked.
+- A fragment is XML 1.1 if any `version` in its declaration is exactly `1.1`. It's then refused at the byte of its first U+0085 or U+2028. That's reported before its not being a whole document, and after any other flaw.
 - A fragment with an XML declaration that isn't a whole document is refused at the byte where its first stray text or its second root begins, or else at its end if it has no root. Text begins with any whitespace that leads up to it. Any other flaw is reported first, even a later one.
 - A fragment's whitespace is kept, but for that around the root of one that has an XML declaration, and that beside children that are laid out. Without a declaration, `<b/>` and a line break is content, and not a document.
 - A fragment's references and CDATA sections are text even if they're blank, so they can't be spliced outside the root.

@@ -141,6 +141,8 @@ fragment = Fragment.parse(xml)
 is_document = fragment.root_count == 1 and not fragment.has_outer_text
 ```
 
+Every fragment is read as XML 1.0. In XML 1.1, U+0085 and U+2028 end a line, so a fragment whose declaration gives the version 1.1 is refused as malformed if either appears anywhere in it as itself. References to them are fine.
+
 A fragment inherits your document's xml:lang, xml:space and xml:base, and any prefix that only its values use and that it never declares. So an English fragment with no xml:lang is French inside `<a xml:lang="fr">`.
 
 ## What's proved
@@ -163,7 +165,7 @@ Where the proofs stop:
 
 ## What's only tested
 - That a whole document is well-formed, including its `<?xml … ?>` declaration.
-- The rest of reading and rewriting a fragment: which ones are well-formed, that they keep their meaning, and that they repeat no binding.
+- The rest of reading and rewriting a fragment: which ones are well-formed, which are refused as XML 1.1, that they keep their meaning, and that they repeat no binding.
 - That a namespace in scope is reused, and that declaring no namespace does the same whatever it prefers.
 - When a wish to be the default namespace is granted, which prefix is invented, and which `Refusal` a call fails with.
 

@@ -77,9 +77,16 @@ pub fn Fragment.parse(xml: Str) -> Fragment fails Refusal {
   }
 
   if not parser.open.is_empty() { fail parser.reader.malformed(:unclosed_element) }
+  if parser.reader.is_xml_1_1 { check_line_ends(xml) }
   if stray is some(refusal) { fail refusal }
   if is_document and parser.fragment.root_count == 0 { fail parser.reader.malformed(:no_root) }
   parser.fragment
+}
+
+// XML 1.1 reads these two as a line feed (section 2.11), so reading them as 1.0 would change them.
+fn check_line_ends(xml: Str) fails Refusal {
+  places = ["\u{85}", "\u{2028}"].filter_map(line_end => xml.find_bytes(line_end))
+  if places.min() is some(at) { fail :malformed_fragment(:xml_1_1_line_end, at) }
 }
 
 fn next_place(fragment: Fragment) -> Place {

@@ -13,8 +13,8 @@ pub type Refusal =
   | text_outside_root
   | second_root
   | unfinished
-  // The number is the byte at which the faulty tag or text begins, or where an end tag or the root
-  // is missing.
+  // The number is the byte at which the faulty tag, text or line end begins, or where an end tag or
+  // the root is missing.
   | malformed_fragment(Flaw, Int)
   | text_in_laid_out_element
   | namespace_not_in_scope(Name)

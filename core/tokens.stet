@@ -24,6 +24,7 @@ pub type Reader {
   rest: Str,
   pub readonly token_start: Int = 0,
   pub readonly has_xml_declaration: Bool = false,
+  pub readonly is_xml_1_1: Bool = false,
 }
 
 const name_end = ascii_set(" \t\n\r/>=")
@@ -38,9 +39,11 @@ pub fn Reader.new(xml: Str) -> Reader fails Refusal {
   rest = xml.trim_prefix("\u{feff}")
   var reader = Reader { size: xml.size, rest, token_start: xml.size - rest.size }
   if reader.rest.get("<?xml".size) is some(next) and whitespace.has(next) and reader.eat("<?xml") {
-    _ = reader.attributes() catch _ { fail reader.malformed(:bad_instruction) }
+    attributes = reader.attributes() catch _ { fail reader.malformed(:bad_instruction) }
     if not reader.eat("?>") { fail reader.malformed(:bad_instruction) }
     reader.has_xml_declaration = true
+    reader.is_xml_1_1 =
+      attributes.any(each => each.name.spelling == "version" and each.value == "1.1")
   }
 
   reader
