@@ -66,6 +66,23 @@ fn huge_namespace() {
   check_splice("<a xmlns:p=\"{"u".repeat(10 * count)}\">{`<b p:c=""/>`.repeat(count)}</a>")
 }
 
+// Each fault comes at the very end.
+fn declared() {
+  root = "<a>{"<b>Å…</b>".repeat(count)}</a>"
+  xml = "<?xml version=\"1.1\"?>{"<!--c-->\n".repeat(count)}{root}"
+  var writer = Writer()
+  writer.splice(Fragment.parse(xml))
+  if writer.finish() != "<!--c-->".repeat(count) + root { panic("splicing changed the document") }
+
+  for fault in ["x", "<a/>", "\u{85}"] {
+    _ = Fragment.parse("{xml}{fault}") catch :malformed_fragment(_, at) {
+      if at == xml.size { continue }
+    }
+
+    panic("{fault} wasn't refused at byte {xml.size}")
+  }
+}
+
 // Each line is as long as its depth, so this writes 800 MB.
 fn deep_and_laid_out() {
   depth = count / 10
@@ -122,6 +139,7 @@ fn main() {
   timed("many names", () => many_names())
   timed("much text", () => much_text())
   timed("huge namespace", () => huge_namespace())
+  timed("declared", () => declared())
   timed("deep and laid out", () => deep_and_laid_out())
   timed("deep and inline", () => deep_and_inline())
   timed("long and laid out", () => long_and_laid_out())
