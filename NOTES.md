@@ -1,7 +1,7 @@
 # Notes
 
 ## Open questions
-- **May a name be refused as text, if it comes too late to have its namespace declared?** The ticket lets names follow text, children and one another, and lists no such refusal. But the start tag is finished by then, and may have been drained, so writing the name would break rule 1, and changing the tag would break rule 6. It's taken to be refused, so a list of names from several namespaces needs `declare` first. The alternative is for `drain` to hold back all of an element that begins with a name, however large, which still wouldn't help a name in one that begins with text or a child.
+None.
 
 ## Rules that must always hold
 1. Every element, every attribute and every name inside a value or given to `name_text` reads back in the namespace that I gave, whatever prefixes I preferred.
@@ -31,7 +31,7 @@
 
 ### A name as text
 - `name_text` spells a name as `name_attribute` spells its value, and writes nothing around it. It counts as text, so no attribute may follow it, and it makes its element inline.
-- If it's the element's first content, the start tag declares what it needs. After any content, even empty text or an empty fragment, it's refused unless its namespace is in scope, whether or not anything has been drained. A name in no namespace is then refused if there's a default namespace. Declaring no namespace clears that beforehand, whatever prefix it prefers, and leaves that prefix free.
+- If it's the element's first content, the start tag declares what it needs. After any content, even empty text or an empty fragment, it's refused unless its namespace is in scope, whether or not anything has been drained, and a drain holds nothing back for it. A name in no namespace is then refused if there's a default namespace. Declaring no namespace clears that beforehand, whatever prefix it prefers, and leaves that prefix free.
 - It's refused first for being invalid or reserved, then for being outside the root or in a laid-out element, and last for its namespace not being in scope.
 
 ### With an indent

@@ -124,11 +124,14 @@ Any other element is *laid out* from its first child on: each element, comment a
 
 Nothing is added or dropped inside a fragment's elements. A fragment with only plain whitespace beside its top-level children counts as those children, so unless it's in inline content, each gets a line and that whitespace is dropped. An empty fragment is neither text nor a child, and any other counts as text.
 
+With an indent, an element that holds only a comment gains whitespace, so its value is no longer empty, unless it's kept inline.
+
 ## Prefixes
 - A namespace that's in scope is reused, whatever you prefer. An attribute can't use the default namespace, so that may get a prefix too.
 - Otherwise it gets your prefix if that's free, or else the first free one of ns1, ns2 and so on. So pass a name inside a value or in text as a Name, and never spell out its prefix yourself.
 - Where preferences clash on a tag, the element's name ranks first, then what you `declare`, then attributes' names, then names inside values, and last a name as text. Among those of one kind, the earliest wins.
 - A name in no namespace gets `xmlns=""` where it needs it, even inside a value or as an element's first content. Declaring no namespace does that too. No prefix can stand for it, so one that it prefers is left free.
+- No call writes a bare prefix, as `mc:Ignorable` needs, or XPath's `p:*`.
 
 ## Fragments
 A fragment is any well-formed mix of elements, text, comments and processing instructions, or a whole document without a DOCTYPE, such as another Writer's. It has to declare its own prefixes, and it keeps them, so the names in its values keep their meaning. Declarations that are already in scope are left out, and your default namespace doesn't leak in. Its exact bytes aren't kept: CDATA becomes escaped text, for instance. A document that begins with `<?xml … ?>` loses that, and the whitespace around its root. Any other whitespace is kept as text, unless it's beside children that are laid out. That includes the line feed that ends an indented document with no `<?xml … ?>`.
@@ -144,6 +147,8 @@ is_document = fragment.root_count == 1 and not fragment.has_outer_text
 Every fragment is read as XML 1.0. In XML 1.1, U+0085 and U+2028 end a line, so a fragment whose declaration gives the version 1.1 is refused as malformed if either appears anywhere in it as itself. References to them are fine.
 
 A fragment inherits your document's xml:lang, xml:space and xml:base, and any prefix that only its values use and that it never declares. So an English fragment with no xml:lang is French inside `<a xml:lang="fr">`.
+
+Your document's prefixes can break a fragment's signature, if it uses inclusive canonicalization.
 
 ## What's proved
 These hold for calls that return. The claims take what XML allows from core/standard.stet, which restates the standards and shares nothing with the code.
