@@ -93,6 +93,8 @@ fn Reader.instruction(edit self) -> Text fails Refusal {
 }
 
 fn Reader.start_tag(edit self) -> RawTag fails Refusal {
+  claim if succeeds { @unread_size() < (old self).unread_size() }
+
   @consume("<", :bad_tag)
   tag = RawTag { name: @name(), attributes: @attributes(), is_empty: @eat("/") }
   @consume(">", :bad_tag)
@@ -107,6 +109,8 @@ fn Reader.end_tag(edit self) -> Str fails Refusal {
 }
 
 fn Reader.attributes(edit self) -> List<RawAttribute> fails Refusal {
+  claim @unread_size() <= (old self).unread_size()
+
   var attributes = List<RawAttribute>()
   while @eat_whitespace() and @rest.get(0) is not some('/' | '>' | '?') {
     decreases @rest.size

@@ -76,6 +76,8 @@ spec fn Writer.has_opened(self, before: Writer, text_name: read Name?) -> Bool {
 
 // Whether each namespace that was declared on the start tag that was open is now in scope.
 spec fn Writer.has_met_requests(self, before: Writer) -> Bool {
+  opaque  // The laws in proved.stet don't need this, and looking inside it slows their proofs.
+
   tag = before.pending else return false
   every uri: Text {
     if tag.has_request(uri) { @has_in_scope(uri) }
