@@ -1,16 +1,5 @@
-const orders: Namespace = Namespace("urn:orders", "o")
-const offers: Namespace = Namespace("urn:offers", "o")
-const page: Namespace = Namespace("urn:page", "")
-
-fn started(root: Name) -> Writer {
-  var writer = Writer()
-  writer.start(root)
-  writer
-}
-
-fn Writer.end_all(edit self) -> Text {
-  while @depth() > 0 { @end() }
-  @finish()
+import ./tests/helpers {
+  clashing_namespaces, end_all, indented, net, offers, orders, page, soap, started,
 }
 
 test "a document has a declaration, attributes, text and empty elements" {
@@ -20,7 +9,7 @@ test "a document has a declaration, attributes, text and empty elements" {
   writer.attribute(xml_namespace.name("lang"), "en")
   writer.text("1 < 2")
   writer.start(Name("br"))
-  expect writer.end_all() == """
+  expect end_all(edit writer) == """
     <?xml version="1.0" encoding="UTF-8"?>
     <note to="&quot;Ann&quot;&#10;" xml:lang="en">1 &lt; 2<br/></note>
     """
@@ -33,7 +22,7 @@ test "clashing prefixes are kept apart, and a binding ends with its element" {
   writer.attribute(offers.name("id"), "2")
   writer.end()
   writer.start(offers.name("offer"))
-  expect writer.end_all()
+  expect end_all(edit writer)
     == `<o:list xmlns:o="urn:orders">`
       + `<ns1:offer xmlns:ns1="urn:offers" o:id="1" ns1:id="2"/>`
       + `<ns1:offer xmlns:ns1="urn:offers"/></o:list>`
@@ -44,12 +33,12 @@ test "an element in no namespace doesn't fall into the default one" {
   writer.start(Name("b"))
   writer.end()
   writer.start(page.name("c"))
-  expect writer.end_all() == `<a xmlns="urn:page"><b xmlns=""/><c/></a>`
+  expect end_all(edit writer) == `<a xmlns="urn:page"><b xmlns=""/><c/></a>`
 }
 
 test "a namespace name is escaped" {
   var writer = started(Namespace(`urn:?a&"b"`, "").name("a"))
-  expect writer.end_all() == `<a xmlns="urn:?a&amp;&quot;b&quot;"/>`
+  expect end_all(edit writer) == `<a xmlns="urn:?a&amp;&quot;b&quot;"/>`
 }
 
 test "a drain holds back only the start tag that can still take attributes" {
@@ -60,7 +49,7 @@ test "a drain holds back only the start tag that can still take attributes" {
   writer.attribute(Name("c"), "d")
   writer.text("e")
   expect writer.drain() == `<b c="d">e`
-  expect writer.end_all() == "</b></a>"
+  expect end_all(edit writer) == "</b></a>"
 }
 
 test "forbidden characters and bad names are refused, and leave the tag open" {
@@ -71,7 +60,7 @@ test "forbidden characters and bad names are refused, and leave the tag open" {
   expect writer.start(Name("o:b")) fails :invalid_name("o:b")
   expect writer.attribute(Namespace("urn:x", "1").name("b"), "") fails :invalid_name("1")
   writer.attribute(Name("b"), "c")
-  expect writer.end_all() == `<a b="c"/>`
+  expect end_all(edit writer) == `<a b="c"/>`
 }
 
 test "a bad namespace is refused wherever it's given" {
@@ -98,7 +87,7 @@ test "a bad namespace is refused wherever it's given" {
   }
 
   expect refused == refusal
-  expect writer.end_all() == "<a/>"
+  expect end_all(edit writer) == "<a/>"
 }
 
 test "a declaration can't be passed off as an attribute" {
@@ -108,14 +97,14 @@ test "a declaration can't be passed off as an attribute" {
     Namespace(names.xmlns_uri, "xmlns").name("x"),
     "urn:x",
   ) fails :reserved_name
-  expect writer.end_all() == "<a/>"
+  expect end_all(edit writer) == "<a/>"
 }
 
 test "an attribute is a duplicate even under another prefix" {
   var writer = started(Name("a"))
   writer.attribute(orders.name("id"), "1")
   expect writer.attribute(Namespace(orders.uri, "p").name("id"), "2") fails :duplicate_attribute(_)
-  expect writer.end_all() == `<a xmlns:o="urn:orders" o:id="1"/>`
+  expect end_all(edit writer) == `<a xmlns:o="urn:orders" o:id="1"/>`
 }
 
 test "calls that are out of order are refused" {
@@ -149,7 +138,7 @@ test "a name in a value gets a prefix, and gives way to an attribute's" {
   var writer = started(Name("a"))
   writer.name_attribute(Name("type"), offers.name("Sale"))
   writer.attribute(orders.name("id"), "1")
-  expect writer.end_all()
+  expect end_all(edit writer)
     == `<a xmlns:o="urn:orders" xmlns:ns1="urn:offers" type="ns1:Sale" o:id="1"/>`
 }
 
@@ -161,13 +150,13 @@ test "a prefix goes to the element, then a declaration, then an attribute, then 
   writer.mixed_attribute(Name("b"), [:name(wanting[5].name("c")), :name(wanting[6].name("c"))])
   for namespace in wanting[3..5] { writer.attribute(namespace.name("d"), "") }
   for namespace in wanting[1..3] { writer.declare(namespace) }
-  expect writer.end_all().contains(" xmlns:p=\"u{winner}\"")
+  expect end_all(edit writer).contains(" xmlns:p=\"u{winner}\"")
 }
 
 test "the element's wish for the default namespace wins" {
   var writer = started(page.name("a"))
   writer.declare(Namespace("urn:other", ""))
-  expect writer.end_all() == `<a xmlns="urn:page" xmlns:ns1="urn:other"/>`
+  expect end_all(edit writer) == `<a xmlns="urn:page" xmlns:ns1="urn:other"/>`
 }
 
 test "the element's prefix wins over a later wish to make its namespace the default" {
@@ -175,7 +164,7 @@ test "the element's prefix wins over a later wish to make its namespace the defa
   var writer = started(orders.name("a"))
   if each(true, false) { writer.declare(unprefixed) }
   writer.name_attribute(Name("type"), unprefixed.name("Sale"))
-  expect writer.end_all() == `<o:a xmlns:o="urn:orders" type="o:Sale"/>`
+  expect end_all(edit writer) == `<o:a xmlns:o="urn:orders" type="o:Sale"/>`
 }
 
 test "namespace names are compared exactly" {
@@ -184,14 +173,14 @@ test "namespace names are compared exactly" {
     writer.attribute(Namespace(uri).name("b"), "")
   }
 
-  expect writer.end_all().ends_with(` ns1:b="" ns2:b="" ns3:b="" ns4:b=""/>`)
+  expect end_all(edit writer).ends_with(` ns1:b="" ns2:b="" ns3:b="" ns4:b=""/>`)
 }
 
 test "a value in no namespace moves its own element out of the default one" {
   var writer = started(page.name("a"))
   writer.start(page.name("b"))
   writer.name_attribute(Name("type"), Name("Plain"))
-  expect writer.end_all()
+  expect end_all(edit writer)
     == `<a xmlns="urn:page"><ns1:b xmlns="" xmlns:ns1="urn:page" type="Plain"/></a>`
 }
 
@@ -199,7 +188,8 @@ test "the default namespace is kept while a value relies on it" {
   var writer = started(page.name("a"))
   writer.start(Namespace("urn:other", "").name("b"))
   writer.name_attribute(Name("type"), page.name("Cover"))
-  expect writer.end_all() == `<a xmlns="urn:page"><ns1:b xmlns:ns1="urn:other" type="Cover"/></a>`
+  expect end_all(edit writer)
+    == `<a xmlns="urn:page"><ns1:b xmlns:ns1="urn:other" type="Cover"/></a>`
 }
 
 test "a name in a path never relies on the default namespace" {
@@ -210,7 +200,7 @@ test "a name in a path never relies on the default namespace" {
     :path_name(Name("c")),
     :text("<1"),
   ])
-  expect writer.end_all() == `<a xmlns="urn:page" xmlns:ns1="urn:page" select="ns1:b/@c&lt;1"/>`
+  expect end_all(edit writer) == `<a xmlns="urn:page" xmlns:ns1="urn:page" select="ns1:b/@c&lt;1"/>`
 }
 
 test "a refused value declares nothing" {
@@ -220,33 +210,7 @@ test "a refused value declares nothing" {
     :name(offers.name("c")),
     :text("\u{8}"),
   ]) fails :forbidden_character(_)
-  expect writer.end_all() == "<a/>"
-}
-
-test "a namespace that's declared early serves every child" {
-  var writer = started(Name("a"))
-  writer.declare(orders)
-  writer.declare(orders)
-  writer.element(orders.name("b"), "1")
-  expect writer.declare(offers) fails :no_start_tag
-  writer.start(orders.name("b"))
-  writer.declare(orders)
-  expect writer.end_all() == `<a xmlns:o="urn:orders"><o:b>1</o:b><o:b/></a>`
-}
-
-test "declaring the default namespace with no preference adds nothing" {
-  var writer = started(page.name("a"))
-  writer.declare(Namespace(page.uri))
-  expect writer.end_all() == `<a xmlns="urn:page"/>`
-}
-
-test "the default namespace can be given a prefix too" {
-  var writer = started(page.name("a"))
-  writer.declare(page)
-  writer.declare(Namespace(page.uri, "p"))
-  writer.start(page.name("b"))
-  writer.attribute(page.name("c"), "")
-  expect writer.end_all() == `<a xmlns="urn:page" xmlns:p="urn:page"><b p:c=""/></a>`
+  expect end_all(edit writer) == "<a/>"
 }
 
 test "an element with forbidden text isn't started" {
@@ -260,15 +224,15 @@ test "another writer's document can be spliced in, more than once" {
   var other = Writer()
   other.start(offers.name("b"))
   other.name_attribute(Name("type"), offers.name("Sale"))
-  offer = Fragment.parse(other.end_all())
+  offer = Fragment.parse(end_all(edit other))
 
   var clashing = started(orders.name("a")), matching = started(offers.name("a"))
   clashing.splice(offer)
   clashing.start(orders.name("c"))
   matching.splice(offer)
-  expect clashing.end_all()
+  expect end_all(edit clashing)
     == `<o:a xmlns:o="urn:orders"><o:b xmlns:o="urn:offers" type="o:Sale"/><o:c/></o:a>`
-  expect matching.end_all() == `<o:a xmlns:o="urn:offers"><o:b type="o:Sale"/></o:a>`
+  expect end_all(edit matching) == `<o:a xmlns:o="urn:offers"><o:b type="o:Sale"/></o:a>`
 }
 
 test "a fragment may be the root, but not a second one" {
@@ -288,7 +252,7 @@ test "an empty fragment is content" {
   var writer = started(Name("a"))
   writer.splice(Fragment.parse(""))
   expect writer.attribute(Name("b"), "") fails :no_start_tag
-  expect writer.end_all() == "<a></a>"
+  expect end_all(edit writer) == "<a></a>"
 }
 
 test "a fragment's edges don't combine with the text beside it" {
@@ -296,7 +260,7 @@ test "a fragment's edges don't combine with the text beside it" {
   writer.text("]]")
   writer.splice(Fragment.parse(">\r"))
   writer.text("\n")
-  expect writer.end_all() == "<a>]]&gt;\n\n</a>"
+  expect end_all(edit writer) == "<a>]]&gt;\n\n</a>"
 }
 
 test "the line break after another writer's XML declaration doesn't become text" {
@@ -307,7 +271,7 @@ test "the line break after another writer's XML declaration doesn't become text"
   writer.text("un")
   writer.splice(Fragment.parse(other.finish()))
   writer.text("able")
-  expect writer.end_all() == "<a>un<b>break</b>able</a>"
+  expect end_all(edit writer) == "<a>un<b>break</b>able</a>"
 }
 
 fn refusal_of(xml: Str) -> Refusal? {
@@ -347,7 +311,7 @@ test "a fragment without an XML declaration needn't be a document" {
   writer.splice(Fragment.parse("{declaration}\n<!--c-->\n<a/>\n"))
   writer.splice(Fragment.parse("\u{feff}"))
   writer.splice(Fragment.parse(`<?xml-stylesheet href="s"?>x<b/><b/>`))
-  expect writer.end_all() == `<r><!--c--><a/><?xml-stylesheet href="s"?>x<b/><b/></r>`
+  expect end_all(edit writer) == `<r><!--c--><a/><?xml-stylesheet href="s"?>x<b/><b/></r>`
 }
 
 test "README.md's check for a whole document agrees with what a declaration demands" {
@@ -370,13 +334,7 @@ test "such a character is kept if it's a reference, or if the fragment is XML 1.
   var writer = started(Name("r"))
   writer.splice(Fragment.parse(`<?xml version="1.1"?><b>x&#x85;y</b>`))
   writer.splice(Fragment.parse("{declaration}<c>x\u{85}y</c>"))
-  expect writer.end_all() == "<r><b>x\u{85}y</b><c>x\u{85}y</c></r>"
-}
-
-fn indented(root: Name) -> Writer {
-  var writer = Writer(indent: "  ")
-  writer.start(root)
-  writer
+  expect end_all(edit writer) == "<r><b>x\u{85}y</b><c>x\u{85}y</c></r>"
 }
 
 test "an indented document has a line for each child, whenever it's drained" {
@@ -433,7 +391,7 @@ test "an element that begins with any text is inline, and so is all that's insid
   writer.end()
   writer.start(Name("z"))
   writer.start(Name("y"))
-  expect writer.end_all()
+  expect end_all(edit writer)
     == "<doc>\n  <p>{first}<b><i>c</i></b>d</p>\n  <z>\n    <y/>\n  </z>\n</doc>\n"
 }
 
@@ -443,7 +401,7 @@ test "text is refused in an element that's laid out, and changes nothing" {
   expect writer.text(each("x", " ", "")) fails :text_in_laid_out_element
   expect writer.text("\u{0}") fails :forbidden_character(_)
   writer.element(Name("c"), "2")
-  expect writer.end_all() == "<a>\n  <b>1</b>\n  <c>2</c>\n</a>\n"
+  expect end_all(edit writer) == "<a>\n  <b>1</b>\n  <c>2</c>\n</a>\n"
 }
 
 test "a child that's refused doesn't lay its parent out" {
@@ -452,7 +410,7 @@ test "a child that's refused doesn't lay its parent out" {
   expect writer.element(Name("b"), "\u{0}") fails :forbidden_character(_)
   expect writer.drain() == ""
   writer.text("t")
-  expect writer.end_all() == "<a>t</a>\n"
+  expect end_all(edit writer) == "<a>t</a>\n"
 }
 
 test "a line break follows an indented root, and text beside it is written as it's given" {
@@ -471,7 +429,7 @@ test "an indent is one or more spaces or tabs" {
   unit: Text = each(" ", "\t", " \t ")
   var writer = Writer(indent: Indent.of(unit))
   for _ in 0..3 { writer.start(Name("a")) }
-  expect writer.end_all() == "<a>\n{unit}<a>\n{unit}{unit}<a/>\n{unit}</a>\n</a>\n"
+  expect end_all(edit writer) == "<a>\n{unit}<a>\n{unit}{unit}<a/>\n{unit}</a>\n</a>\n"
 }
 
 test "prose that begins with markup can be kept inline, which changes nothing without an indent" {
@@ -498,7 +456,7 @@ test "prose that begins with markup can be kept inline, which changes nothing wi
   writer.text(" y")
   writer.end()
   writer.element(Name("z"), "1")
-  expect writer.end_all() == expected
+  expect end_all(edit writer) == expected
 }
 
 test "keeping an element inline needs its start tag to be open" {
@@ -526,7 +484,7 @@ test "being kept inline ends with the outermost element that asked for it" {
   writer.end()
   writer.end()
   writer.start(Name("f"))
-  expect writer.end_all() == "<a>\n  <b/>\n  <c><d/><e/></c>\n  <f/>\n</a>\n"
+  expect end_all(edit writer) == "<a>\n  <b/>\n  <c><d/><e/></c>\n  <f/>\n</a>\n"
 }
 
 test "the refusal of text in a laid-out element says how to avoid it" {
@@ -545,7 +503,7 @@ test "xml:space keeps an element inline, and can't be undone inside it" {
   writer.start(Name("c"))
   writer.attribute(Name("space"), "preserve")
   writer.element(Name("d"), "2")
-  expect writer.end_all() == """
+  expect end_all(edit writer) == """
     <doc>
       <pre xml:space="preserve"><a xml:space="default"><b>1</b></a></pre>
       <c space="preserve">
@@ -573,7 +531,7 @@ test "what counts for xml:space is the value that's written" {
   var writer = indented(page.name("a"))
   writer.mixed_attribute(Namespace(xml_namespace.uri, "other").name("space"), parts)
   writer.start(page.name("b"))
-  xml = writer.end_all()
+  xml = end_all(edit writer)
   expect xml.contains(" xml:space=\"{written}\">")
   expect xml.lines().size == if written == "preserve" { 1 } else { 3 }
 }
@@ -583,7 +541,7 @@ test "a fragment's children each get a line, unless they're in inline content" {
   var laid_out = indented(orders.name("order")), kept = indented(orders.name("order"))
   laid_out.splice(fragment)
   expect laid_out.text("") fails :text_in_laid_out_element
-  expect laid_out.end_all() == """
+  expect end_all(edit laid_out) == """
     <o:order xmlns:o="urn:orders">
       <!--c-->
       <o:a><o:b/> </o:a>
@@ -594,7 +552,7 @@ test "a fragment's children each get a line, unless they're in inline content" {
 
   kept.keep_inline()
   kept.splice(fragment)
-  expect kept.end_all()
+  expect end_all(edit kept)
     == "<o:order xmlns:o=\"urn:orders\"><!--c--> <o:a><o:b/> </o:a>\n<?p d?>\n</o:order>\n"
 }
 
@@ -603,7 +561,7 @@ test "a laid-out fragment gets the declarations that it would without an indent"
   writer.splice(
     Fragment.parse(` <é><p:c xmlns:p="P">ü</p:c></é><!--é--><d xmlns="urn:page" xmlns:q="Q"/> `)
   )
-  expect writer.end_all() == """
+  expect end_all(edit writer) == """
     <a xmlns="urn:page">
       <é xmlns=""><p:c xmlns:p="P">ü</p:c></é>
       <!--é-->
@@ -627,11 +585,11 @@ test "a fragment with text at its top level, or only whitespace, counts as text"
   expect laid_out.splice(Fragment.parse(xml)) fails :text_in_laid_out_element
   expect laid_out.keep_inline() fails :no_start_tag
   laid_out.element(Name("c"), "2")
-  expect laid_out.end_all() == "<a>\n  <b>1</b>\n  <c>2</c>\n</a>\n"
+  expect end_all(edit laid_out) == "<a>\n  <b>1</b>\n  <c>2</c>\n</a>\n"
 
   fresh.splice(Fragment.parse(xml))
   fresh.element(Name("b"), "1")
-  expect fresh.end_all() == "<a>{written}<b>1</b></a>\n"
+  expect end_all(edit fresh) == "<a>{written}<b>1</b></a>\n"
 }
 
 test "an empty fragment closes the start tag, but is neither text nor a child" {
@@ -642,15 +600,15 @@ test "an empty fragment closes the start tag, but is neither text nor a child" {
   expect ended.keep_inline() fails :no_start_tag
 
   var with_text = copy ended, with_child = copy ended
-  expect ended.end_all() == "<a></a>\n"
+  expect end_all(edit ended) == "<a></a>\n"
 
   with_text.text("t")
   with_text.element(Name("b"), "1")
-  expect with_text.end_all() == "<a>t<b>1</b></a>\n"
+  expect end_all(edit with_text) == "<a>t<b>1</b></a>\n"
 
   with_child.element(Name("b"), "1")
   with_child.splice(empty)
-  expect with_child.end_all() == "<a>\n  <b>1</b>\n</a>\n"
+  expect end_all(edit with_child) == "<a>\n  <b>1</b>\n</a>\n"
 }
 
 test "xml:space holds when a fragment closes the start tag" {
@@ -659,7 +617,7 @@ test "xml:space holds when a fragment closes the start tag" {
   writer.attribute(xml_namespace.name("space"), "preserve")
   writer.splice(Fragment.parse(xml))
   writer.start(Name("d"))
-  expect writer.end_all() == "<a xml:space=\"preserve\">{xml}<d/></a>\n"
+  expect end_all(edit writer) == "<a xml:space=\"preserve\">{xml}<d/></a>\n"
 }
 
 test "outside the root, a line break follows each comment and processing instruction" {
@@ -682,14 +640,12 @@ test "a fragment that's the root is followed by a line break, and is unchanged i
   expect writer.finish() == "\t<a><b/> </a>\n<!--c-->\n"
 }
 
-const soap: Namespace = Namespace("urn:soap", "s")
-const net: Namespace = Namespace("urn:net", "n")
-
 test "a name as text uses the prefix that's in scope" {
   var writer = started(soap.name("Fault"))
   writer.start(Name("faultcode"))
   writer.name_text(soap.name("Server"))
-  expect writer.end_all() == `<s:Fault xmlns:s="urn:soap"><faultcode>s:Server</faultcode></s:Fault>`
+  expect end_all(edit writer)
+    == `<s:Fault xmlns:s="urn:soap"><faultcode>s:Server</faultcode></s:Fault>`
 }
 
 test "a name as text is declared on its element, and has no prefix in the default namespace" {
@@ -701,7 +657,7 @@ test "a name as text is declared on its element, and has no prefix in the defaul
     writer.end()
   }
 
-  expect writer.end_all()
+  expect end_all(edit writer)
     == `<unit xmlns="urn:x"><measure xmlns:iso="urn:iso">iso:EUR</measure>`
       + `<measure>pure</measure></unit>`
 }
@@ -710,7 +666,7 @@ test "a name as text doesn't rebind a prefix" {
   var writer = started(soap.name("Fault"))
   writer.start(Name("faultcode"))
   writer.name_text(Namespace("urn:security", "s").name("Denied"))
-  expect writer.end_all()
+  expect end_all(edit writer)
     == `<s:Fault xmlns:s="urn:soap">`
       + `<faultcode xmlns:ns1="urn:security">ns1:Denied</faultcode></s:Fault>`
 }
@@ -719,7 +675,7 @@ test "a name as text gives way to one in a value" {
   var writer = started(Name("a"))
   writer.name_attribute(Name("v"), Namespace("urn:two", "q").name("T"))
   writer.name_text(Namespace("urn:three", "q").name("U"))
-  expect writer.end_all() == `<a xmlns:q="urn:two" xmlns:ns1="urn:three" v="q:T">ns1:U</a>`
+  expect end_all(edit writer) == `<a xmlns:q="urn:two" xmlns:ns1="urn:three" v="q:T">ns1:U</a>`
 }
 
 test "a list is names with text between them" {
@@ -727,7 +683,7 @@ test "a list is names with text between them" {
   writer.name_text(net.name("Camera"))
   writer.text(" ")
   writer.name_text(net.name("Recorder"))
-  expect writer.end_all() == `<Types xmlns:n="urn:net">n:Camera n:Recorder</Types>`
+  expect end_all(edit writer) == `<Types xmlns:n="urn:net">n:Camera n:Recorder</Types>`
 }
 
 test "a name as text makes its element inline, and is refused in one that's laid out" {
@@ -737,7 +693,7 @@ test "a name as text makes its element inline, and is refused in one that's laid
   writer.end()
   expect writer.name_text(each(soap, net).name("Client")) fails :text_in_laid_out_element
   writer.element(Name("faultstring"), "Try later")
-  expect writer.end_all() == """
+  expect end_all(edit writer) == """
     <s:Fault xmlns:s="urn:soap">
       <faultcode>s:Server</faultcode>
       <faultstring>Try later</faultstring>
@@ -783,15 +739,8 @@ test "names mix with text and children, and a drain doesn't hold them back" {
   writer.text("&")
   writer.name_text(xml_namespace.name("lang"))
   writer.name_text(Namespace(net.uri, "other").name("d"))
-  expect writer.end_all() == "<n:c></n:c>xmlns&amp;xml:langn:d</a>\n"
+  expect end_all(edit writer) == "<n:c></n:c>xmlns&amp;xml:langn:d</a>\n"
 }
-
-const clashing_namespaces: List<Namespace> = ["", "urn:page", "A"].flat_map(uri => [
-  Namespace(uri),
-  Namespace(uri, ""),
-  Namespace(uri, "p"),
-  Namespace(uri, "ns1"),
-])
 
 test "a name as text is declared and spelled just as a last value would be" {
   for element in clashing_namespaces {
@@ -804,9 +753,9 @@ test "a name as text is declared and spelled just as a last value would be" {
         var in_text = copy in_value
         in_value.name_attribute(Name("last"), wanted.name("e"))
         in_text.name_text(wanted.name("e"))
-        (before, after) = in_value.end_all().cut_text(` last="`)
+        (before, after) = end_all(edit in_value).cut_text(` last="`)
         expect after?.strip_suffix(`"/></a>`) is some(spelling)
-          and in_text.end_all().starts_with("{before}>{spelling}</")
+          and end_all(edit in_text).starts_with("{before}>{spelling}</")
       }
     }
   }
@@ -828,7 +777,7 @@ test "after any content, a name whose namespace isn't in scope is refused, drain
   expect writer.name_text(late) fails :namespace_not_in_scope(_)
   expect writer == before
   writer.name_text(page.name("d"))
-  expect writer.end_all().ends_with("d</a>")
+  expect end_all(edit writer).ends_with("d</a>")
 }
 
 test "a name that's refused for its namespace doesn't make its element inline" {
@@ -836,86 +785,7 @@ test "a name that's refused for its namespace doesn't make its element inline" {
   writer.splice(Fragment.parse(""))
   expect writer.name_text(net.name("b")) fails :namespace_not_in_scope(_)
   writer.start(Name("c"))
-  expect writer.end_all() == "<a>\n  <c/>\n</a>\n"
-}
-
-test "a list can mix namespaces that are declared first, and no namespace too" {
-  types = [net.name("Camera"), Namespace("urn:device", "n").name("Device"), Name("Plain")]
-  var writer = started(page.name("a"))
-  writer.start(page.name("Types"))
-  for name in types { writer.declare(name.namespace) }
-  for at, name in types {
-    if at > 0 { writer.text(" ") }
-    writer.name_text(name)
-  }
-
-  expect writer.end_all()
-    == `<a xmlns="urn:page">`
-      + `<ns1:Types xmlns="" xmlns:n="urn:net" xmlns:ns1="urn:page" xmlns:ns2="urn:device">`
-      + `n:Camera ns2:Device Plain</ns1:Types></a>`
-}
-
-test "declaring no namespace clears the default, even if it prefers a prefix" {
-  var writer = started(Namespace("urn:x", "").name("r"))
-  writer.start(Namespace("urn:x", "").name("T"))
-  writer.declare(Namespace("", "p"))
-  writer.text(" ")
-  writer.name_text(Namespace("", "p").name("A"))
-  expect writer.end_all() == `<r xmlns="urn:x"><ns1:T xmlns="" xmlns:ns1="urn:x"> A</ns1:T></r>`
-}
-
-test "declaring no namespace leaves its prefix free, but that has to be valid" {
-  var writer = started(Namespace("urn:x", "").name("Types"))
-  expect writer.declare(Namespace("", "1")) fails :invalid_name("1")
-  writer.declare(Namespace("", "n"))
-  writer.declare(net)
-  writer.name_text(net.name("Camera"))
-  writer.text(" ")
-  writer.name_text(Namespace("", "n").name("Local"))
-  expect writer.end_all()
-    == `<ns1:Types xmlns:n="urn:net" xmlns:ns1="urn:x">n:Camera Local</ns1:Types>`
-}
-
-test "a declared namespace serves its element's text, whatever is preferred" {
-  for outer in clashing_namespaces {
-    for element in clashing_namespaces {
-      for first in clashing_namespaces {
-        for second in clashing_namespaces {
-          var writer = started(outer.name("a"))
-          writer.start(element.name("b"))
-          writer.declare(first)
-          writer.declare(second)
-          writer.element(Namespace("urn:child", "").name("c"), "")
-          for wanted in clashing_namespaces {
-            if wanted.uri == first.uri or wanted.uri == second.uri {
-              writer.name_text(wanted.name("d"))
-            }
-          }
-
-          expect writer.drain().ends_with("d")
-        }
-      }
-    }
-  }
-}
-
-test "declaring no namespace does the same, whatever it prefers" {
-  prefix = each("", "p", "ns1", "xml", "xmlns")
-  for outer in clashing_namespaces {
-    for element in clashing_namespaces {
-      for other in clashing_namespaces {
-        documents = [Namespace(""), Namespace("", prefix)].map(declared => {
-          var writer = started(outer.name("a"))
-          writer.start(element.name("b"))
-          writer.declare(declared)
-          writer.declare(other)
-          writer.end_all()
-        })
-
-        expect documents[0] == documents[1]
-      }
-    }
-  }
+  expect end_all(edit writer) == "<a>\n  <c/>\n</a>\n"
 }
 
 test "the refusal of a name that comes too late says how to avoid it" {
