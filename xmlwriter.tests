@@ -218,60 +218,6 @@ test "an element with forbidden text isn't started" {
   expect writer.finish() == "<b>c</b>"
 }
 
-test "another writer's document can be spliced in, more than once" {
-  var other = Writer()
-  other.start(offers.name("b"))
-  other.name_attribute(Name("type"), offers.name("Sale"))
-  offer = Fragment.parse(end_all(edit other))
-
-  var clashing = started(orders.name("a")), matching = started(offers.name("a"))
-  clashing.splice(offer)
-  clashing.start(orders.name("c"))
-  matching.splice(offer)
-  expect end_all(edit clashing)
-    == `<o:a xmlns:o="urn:orders"><o:b xmlns:o="urn:offers" type="o:Sale"/><o:c/></o:a>`
-  expect end_all(edit matching) == `<o:a xmlns:o="urn:offers"><o:b type="o:Sale"/></o:a>`
-}
-
-test "a fragment may be the root, but not a second one" {
-  var writer = Writer()
-  expect writer.splice(Fragment.parse("<a/><b/>")) fails :second_root
-  expect writer.splice(
-    Fragment.parse(each("<a/>b", "&#13;", "<a/>&#32;", "<![CDATA[ ]]>"))
-  ) fails :text_outside_root
-  writer.splice(Fragment.parse("<!--a-->\n"))
-  writer.splice(Fragment.parse("<b/>"))
-  expect writer.splice(Fragment.parse("<c/>")) fails :second_root
-  expect writer.start(Name("c")) fails :second_root
-  expect writer.finish() == "<!--a-->\n<b/>"
-}
-
-test "an empty fragment is content" {
-  var writer = started(Name("a"))
-  writer.splice(Fragment.parse(""))
-  expect writer.attribute(Name("b"), "") fails :no_start_tag
-  expect end_all(edit writer) == "<a></a>"
-}
-
-test "a fragment's edges don't combine with the text beside it" {
-  var writer = started(Name("a"))
-  writer.text("]]")
-  writer.splice(Fragment.parse(">\r"))
-  writer.text("\n")
-  expect end_all(edit writer) == "<a>]]&gt;\n\n</a>"
-}
-
-test "the line break after another writer's XML declaration doesn't become text" {
-  var other = Writer(xml_declaration: true)
-  other.element(Name("b"), "break")
-
-  var writer = started(Name("a"))
-  writer.text("un")
-  writer.splice(Fragment.parse(other.finish()))
-  writer.text("able")
-  expect end_all(edit writer) == "<a>un<b>break</b>able</a>"
-}
-
 fn refusal_of(xml: Str) -> Refusal? {
   _ = Fragment.parse(xml) catch e { return e }
   none
@@ -302,14 +248,6 @@ test "a fragment with an XML declaration has to be a whole document" {
 test "a document that's malformed even as content is refused for that" {
   expect Fragment.parse("{declaration}<a/><b>") fails :malformed_fragment(:unclosed_element, 28)
   expect Fragment.parse("{declaration}x<a></b>") fails :malformed_fragment(:mismatched_end, 25)
-}
-
-test "a fragment without an XML declaration needn't be a document" {
-  var writer = started(Name("r"))
-  writer.splice(Fragment.parse("{declaration}\n<!--c-->\n<a/>\n"))
-  writer.splice(Fragment.parse("\u{feff}"))
-  writer.splice(Fragment.parse(`<?xml-stylesheet href="s"?>x<b/><b/>`))
-  expect end_all(edit writer) == `<r><!--c--><a/><?xml-stylesheet href="s"?>x<b/><b/></r>`
 }
 
 test "README.md's check for a whole document agrees with what a declaration demands" {

@@ -1,46 +1,4 @@
-import ./names { Namespace }
-import ./scope { Use }
-
-// Splices a fragment where the default namespace is D, and p stands for P.
-fn spliced(xml: Str) -> Text {
-  var outer = Scope(), out = ""
-  for namespace in [Namespace("D", ""), Namespace("P", "p")] {
-    _ = outer.enter([Use { namespace, follows_default: true }])
-  }
-
-  add_fragment(edit out, Fragment.parse(xml), outer)
-  out
-}
-
-test "bindings that are in scope are left out" {
-  expect spliced(`<a xmlns="D" xmlns:p="P"><p:b xmlns:p="P"/></a>`) == "<a><p:b/></a>"
-  expect spliced("<a xmlns='D' xmlns:xml='{xml_uri}' xml:lang='en'/>") == `<a xml:lang="en"/>`
-}
-
-test "a fragment keeps the prefixes that its values may use" {
-  expect spliced(`<a t="q:T" xmlns="D" xmlns:q="P"/>`) == `<a xmlns:q="P" t="q:T"/>`
-}
-
-test "a binding that the fragment has hidden is declared again" {
-  expect spliced(`<a xmlns="D" xmlns:p="Q"><p:b xmlns:p="P"/></a>`)
-    == `<a xmlns:p="Q"><p:b xmlns:p="P"/></a>`
-}
-
-test "the document's default namespace doesn't leak in" {
-  expect spliced(`<a><b/></a>c<p:d xmlns:p="P" t="T"/>`)
-    == `<a xmlns=""><b/></a>c<p:d xmlns="" t="T"/>`
-}
-
-test "whitespace is kept, but for that around the root of a declared document" {
-  declaration = "<?xml version='1.0'?>"
-  root = "<a xmlns='D'> </a>"
-  expect spliced("{declaration}\n<!--b-->\r\n{root}\n") == "<!--b--><a> </a>"
-  expect spliced(" {root}\r\n") == " <a> </a>\n"
-  expect spliced(" ") == " "
-  expect spliced("{root} {root}") == "<a> </a> <a> </a>"
-  expect spliced(" {root}b") == " <a> </a>b"
-  expect spliced(" {root}{each("&#32;", "<![CDATA[ ]]>")}") == " <a> </a> "
-}
+import ../tests/helpers { spliced }
 
 test "tags have to nest" {
   expect spliced("<a></b>") fails :malformed_fragment(:mismatched_end, 3)

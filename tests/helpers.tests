@@ -1,6 +1,6 @@
 // What the tests in this folder share.
 
-import ../xmlwriter { Name, Namespace, Writer }
+import ../xmlwriter { Fragment, Name, Namespace, Writer }
 
 // These two prefer the same prefix.
 pub const orders: Namespace = Namespace("urn:orders", "o")
@@ -35,4 +35,14 @@ pub fn indented(root: Name) -> Writer {
 pub fn end_all(edit writer: Writer) -> Text {
   while writer.depth() > 0 { writer.end() }
   writer.finish()
+}
+
+// Returns what's written for a fragment where the default namespace is D, and p stands for P.
+pub fn spliced(xml: Str) -> Text {
+  var writer = started(Namespace("D", "").name("host"))
+  writer.declare(Namespace("P", "p"))
+  writer.text("")
+  _ = writer.drain()
+  writer.splice(Fragment.parse(xml))
+  writer.drain()
 }
