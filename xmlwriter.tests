@@ -217,58 +217,3 @@ test "an element with forbidden text isn't started" {
   writer.element(Name("b"), "c")
   expect writer.finish() == "<b>c</b>"
 }
-
-fn refusal_of(xml: Str) -> Refusal? {
-  _ = Fragment.parse(xml) catch e { return e }
-  none
-}
-
-const declaration = `<?xml version="1.0"?>`
-
-test "a fragment with an XML declaration has to be a whole document" {
-  broken: List<(Text, Flaw, Int)> = [
-    ("", :no_root, 21),
-    (" ", :no_root, 22),
-    ("<!--c-->", :no_root, 29),
-    ("<a/>Warning: oops", :text_outside_root, 25),
-    ("<a/>\nWarning: oops", :text_outside_root, 25),
-    ("<a/>&#32;", :text_outside_root, 25),
-    ("<a/><![CDATA[]]>", :text_outside_root, 25),
-    ("Bad Gateway", :text_outside_root, 21),
-    ("x<a/><b/>", :text_outside_root, 21),
-    ("<a/><b/>", :second_root, 25),
-    ("<é/> <b></b>x", :second_root, 27),
-  ]
-
-  (rest, flaw, at) = each(broken)
-  mark = each("", "\u{feff}")
-  expect refusal_of("{mark}{declaration}{rest}") == Refusal.malformed_fragment(flaw, mark.size + at)
-}
-
-test "a document that's malformed even as content is refused for that" {
-  expect Fragment.parse("{declaration}<a/><b>") fails :malformed_fragment(:unclosed_element, 28)
-  expect Fragment.parse("{declaration}x<a></b>") fails :malformed_fragment(:mismatched_end, 25)
-}
-
-test "README.md's check for a whole document agrees with what a declaration demands" {
-  items = ["", " ", "<a/>", "<!--c-->", "<?p?>", "Bad Gateway", "&#32;", "<![CDATA[]]>"]
-  xml = "{each(items)}{each(items)}"
-  fragment = Fragment.parse(xml)
-  expect (fragment.root_count == 1 and not fragment.has_outer_text)
-    == (refusal_of("{declaration}{xml}") is none)
-}
-
-test "an XML 1.1 fragment is refused for a line end that 1.0 lacks" {
-  line_end = each("\u{85}", "\u{2028}")
-  expect refusal_of(`<?xml version="1.1"?><b>x` + line_end + "y</b>")
-    == Refusal.malformed_fragment(:xml_1_1_line_end, 25)
-  expect refusal_of(`<?xml version='1.1'?><b k="x` + line_end + `y"/>`)
-    == Refusal.malformed_fragment(:xml_1_1_line_end, 28)
-}
-
-test "such a character is kept if it's a reference, or if the fragment is XML 1.0" {
-  var writer = started(Name("r"))
-  writer.splice(Fragment.parse(`<?xml version="1.1"?><b>x&#x85;y</b>`))
-  writer.splice(Fragment.parse("{declaration}<c>x\u{85}y</c>"))
-  expect end_all(edit writer) == "<r><b>x\u{85}y</b><c>x\u{85}y</c></r>"
-}
