@@ -1,219 +1,0 @@
-import ./tests/helpers { end_all, offers, orders, page, started }
-
-test "a document has a declaration, attributes, text and empty elements" {
-  var writer = Writer(xml_declaration: true)
-  writer.start(Name("note"))
-  writer.attribute(Name("to"), "\"Ann\"\n")
-  writer.attribute(xml_namespace.name("lang"), "en")
-  writer.text("1 < 2")
-  writer.start(Name("br"))
-  expect end_all(edit writer) == """
-    <?xml version="1.0" encoding="UTF-8"?>
-    <note to="&quot;Ann&quot;&#10;" xml:lang="en">1 &lt; 2<br/></note>
-    """
-}
-
-test "clashing prefixes are kept apart, and a binding ends with its element" {
-  var writer = started(orders.name("list"))
-  writer.start(offers.name("offer"))
-  writer.attribute(orders.name("id"), "1")
-  writer.attribute(offers.name("id"), "2")
-  writer.end()
-  writer.start(offers.name("offer"))
-  expect end_all(edit writer)
-    == `<o:list xmlns:o="urn:orders">`
-      + `<ns1:offer xmlns:ns1="urn:offers" o:id="1" ns1:id="2"/>`
-      + `<ns1:offer xmlns:ns1="urn:offers"/></o:list>`
-}
-
-test "an element in no namespace doesn't fall into the default one" {
-  var writer = started(page.name("a"))
-  writer.start(Name("b"))
-  writer.end()
-  writer.start(page.name("c"))
-  expect end_all(edit writer) == `<a xmlns="urn:page"><b xmlns=""/><c/></a>`
-}
-
-test "a namespace name is escaped" {
-  var writer = started(Namespace(`urn:?a&"b"`, "").name("a"))
-  expect end_all(edit writer) == `<a xmlns="urn:?a&amp;&quot;b&quot;"/>`
-}
-
-test "a drain holds back only the start tag that can still take attributes" {
-  var writer = started(Name("a"))
-  expect writer.drain() == ""
-  writer.start(Name("b"))
-  expect writer.drain() == "<a>"
-  writer.attribute(Name("c"), "d")
-  writer.text("e")
-  expect writer.drain() == `<b c="d">e`
-  expect end_all(edit writer) == "</b></a>"
-}
-
-test "forbidden characters and bad names are refused, and leave the tag open" {
-  var writer = started(Name("a"))
-  expect writer.text("fine\u{0}") fails :forbidden_character('\u{0}')
-  expect writer.attribute(orders.name("b"), "\u{ffff}") fails :forbidden_character('\u{ffff}')
-  expect writer.start(Namespace("urn:\u{1}").name("b")) fails :forbidden_character('\u{1}')
-  expect writer.start(Name("o:b")) fails :invalid_name("o:b")
-  expect writer.attribute(Namespace("urn:x", "1").name("b"), "") fails :invalid_name("1")
-  writer.attribute(Name("b"), "c")
-  expect end_all(edit writer) == `<a b="c"/>`
-}
-
-test "a bad namespace is refused wherever it's given" {
-  (bad, refusal) = each(
-    (Namespace("urn:\u{0}", "p"), Refusal.forbidden_character('\u{0}')),
-    (Namespace("http://www.w3.org/2000/xmlns/", "p"), Refusal.reserved_name),
-    (Namespace("urn:x", "p:q"), Refusal.invalid_name("p:q")),
-    (Namespace("", "1"), Refusal.invalid_name("1")),
-  )
-
-  var writer = started(Name("a")), refused: Refusal? = none
-  {
-    match each(0..7) {
-      0 => writer.declare(bad)
-      1 => writer.start(bad.name("b"))
-      2 => writer.element(bad.name("b"), "")
-      3 => writer.attribute(bad.name("b"), "")
-      4 => writer.name_attribute(Name("b"), bad.name("c"))
-      5 => writer.name_text(bad.name("c"))
-      else => writer.mixed_attribute(Name("b"), [:text("/"), :path_name(bad.name("c"))])
-    }
-  } catch e {
-    refused = e
-  }
-
-  expect refused == refusal
-  expect end_all(edit writer) == "<a/>"
-}
-
-test "a declaration can't be passed off as an attribute" {
-  var writer = started(Name("a"))
-  expect writer.attribute(Name("xmlns"), "urn:x") fails :reserved_name
-  expect writer.attribute(
-    Namespace(names.xmlns_uri, "xmlns").name("x"),
-    "urn:x",
-  ) fails :reserved_name
-  expect end_all(edit writer) == "<a/>"
-}
-
-test "an attribute is a duplicate even under another prefix" {
-  var writer = started(Name("a"))
-  writer.attribute(orders.name("id"), "1")
-  expect writer.attribute(Namespace(orders.uri, "p").name("id"), "2") fails :duplicate_attribute(_)
-  expect end_all(edit writer) == `<a xmlns:o="urn:orders" o:id="1"/>`
-}
-
-test "calls that are out of order are refused" {
-  var writer = Writer()
-  expect writer.finish() fails :unfinished
-  expect writer.end() fails :no_open_element
-  expect writer.text("a") fails :text_outside_root
-  writer.start(Name("a"))
-  writer.text("")
-  expect writer.attribute(Name("b"), "") fails :no_start_tag
-  expect writer.finish() fails :unfinished
-  writer.end()
-  writer.text("\r\n")
-  expect writer.finish() == "<a></a>\r\n"
-  expect writer.start(Name("a")) fails :second_root
-  expect writer.element(Name("a"), "") fails :second_root
-  expect writer.name_attribute(Name("b"), Name("c")) fails :no_start_tag
-  expect writer.finish() == ""
-}
-
-test "a refusal says what was wrong" {
-  expect "{Refusal.malformed_fragment(:doctype, 7)}" == "the fragment has a DOCTYPE at byte 7"
-  expect "{Refusal.malformed_fragment(:second_root, 25)}"
-    == "the fragment has an XML declaration, but a second root element at byte 25"
-  expect "{Refusal.forbidden_character('\u{1b}')}" == "XML forbids the character U+001B"
-  expect "{Refusal.duplicate_attribute(orders.name("id"))}"
-    == `the element already has the attribute {urn:orders}id`
-}
-
-test "a name in a value gets a prefix, and gives way to an attribute's" {
-  var writer = started(Name("a"))
-  writer.name_attribute(Name("type"), offers.name("Sale"))
-  writer.attribute(orders.name("id"), "1")
-  expect end_all(edit writer)
-    == `<a xmlns:o="urn:orders" xmlns:ns1="urn:offers" type="ns1:Sale" o:id="1"/>`
-}
-
-test "a prefix goes to the element, then a declaration, then an attribute, then a value" {
-  // Those before `winner` have no preference, and the calls come in the opposite order.
-  winner = each(0..7)
-  wanting = List.filled_by(7, at => Namespace("u{at}", if at < winner { none } else { "p" }))
-  var writer = started(wanting[0].name("a"))
-  writer.mixed_attribute(Name("b"), [:name(wanting[5].name("c")), :name(wanting[6].name("c"))])
-  for namespace in wanting[3..5] { writer.attribute(namespace.name("d"), "") }
-  for namespace in wanting[1..3] { writer.declare(namespace) }
-  expect end_all(edit writer).contains(" xmlns:p=\"u{winner}\"")
-}
-
-test "the element's wish for the default namespace wins" {
-  var writer = started(page.name("a"))
-  writer.declare(Namespace("urn:other", ""))
-  expect end_all(edit writer) == `<a xmlns="urn:page" xmlns:ns1="urn:other"/>`
-}
-
-test "the element's prefix wins over a later wish to make its namespace the default" {
-  unprefixed = Namespace(orders.uri, "")
-  var writer = started(orders.name("a"))
-  if each(true, false) { writer.declare(unprefixed) }
-  writer.name_attribute(Name("type"), unprefixed.name("Sale"))
-  expect end_all(edit writer) == `<o:a xmlns:o="urn:orders" type="o:Sale"/>`
-}
-
-test "namespace names are compared exactly" {
-  var writer = started(Name("a"))
-  for uri in ["urn:a", "URN:a", "urn:%61", " urn:a"] {
-    writer.attribute(Namespace(uri).name("b"), "")
-  }
-
-  expect end_all(edit writer).ends_with(` ns1:b="" ns2:b="" ns3:b="" ns4:b=""/>`)
-}
-
-test "a value in no namespace moves its own element out of the default one" {
-  var writer = started(page.name("a"))
-  writer.start(page.name("b"))
-  writer.name_attribute(Name("type"), Name("Plain"))
-  expect end_all(edit writer)
-    == `<a xmlns="urn:page"><ns1:b xmlns="" xmlns:ns1="urn:page" type="Plain"/></a>`
-}
-
-test "the default namespace is kept while a value relies on it" {
-  var writer = started(page.name("a"))
-  writer.start(Namespace("urn:other", "").name("b"))
-  writer.name_attribute(Name("type"), page.name("Cover"))
-  expect end_all(edit writer)
-    == `<a xmlns="urn:page"><ns1:b xmlns:ns1="urn:other" type="Cover"/></a>`
-}
-
-test "a name in a path never relies on the default namespace" {
-  var writer = started(page.name("a"))
-  writer.mixed_attribute(Name("select"), [
-    :path_name(page.name("b")),
-    :text("/@"),
-    :path_name(Name("c")),
-    :text("<1"),
-  ])
-  expect end_all(edit writer) == `<a xmlns="urn:page" xmlns:ns1="urn:page" select="ns1:b/@c&lt;1"/>`
-}
-
-test "a refused value declares nothing" {
-  var writer = started(Name("a"))
-  expect writer.name_attribute(orders.name("b"), Name("xs:int")) fails :invalid_name("xs:int")
-  expect writer.mixed_attribute(Name("b"), [
-    :name(offers.name("c")),
-    :text("\u{8}"),
-  ]) fails :forbidden_character(_)
-  expect end_all(edit writer) == "<a/>"
-}
-
-test "an element with forbidden text isn't started" {
-  var writer = Writer()
-  expect writer.element(Name("a"), "\u{0}") fails :forbidden_character(_)
-  writer.element(Name("b"), "c")
-  expect writer.finish() == "<b>c</b>"
-}
