@@ -227,6 +227,26 @@ test "a fragment's children each get a line, unless they're in inline content" {
     == "<o:order xmlns:o=\"urn:orders\"><!--c--> <o:a><o:b/> </o:a>\n<?p d?>\n</o:order>\n"
 }
 
+test "an element that holds only a comment is laid out, unless it's kept inline" {
+  comment = Fragment.parse("<!--c-->")
+  var writer = indented(Name("r"))
+  writer.start(Name("a"))
+  writer.splice(comment)
+  writer.end()
+  writer.start(Name("b"))
+  writer.keep_inline()
+  writer.splice(comment)
+  expect end_all(edit writer) == """
+    <r>
+      <a>
+        <!--c-->
+      </a>
+      <b><!--c--></b>
+    </r>
+
+    """
+}
+
 test "a laid-out fragment gets the declarations that it would without an indent" {
   var writer = indented(page.name("a"))
   writer.splice(

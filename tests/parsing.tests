@@ -116,6 +116,14 @@ test "a fragment with an XML declaration has to be a whole document" {
   expect refusal_of("{mark}{declaration}{rest}") == Refusal.malformed_fragment(flaw, mark.size + at)
 }
 
+test "an XML declaration needs no version, and its encoding is ignored, but it has to come first" {
+  var writer = started(Name("r"))
+  writer.splice(Fragment.parse("<?xml ?><a/>"))
+  writer.splice(Fragment.parse(`<?xml version="1.0" encoding="ISO-8859-1"?><é/>`))
+  expect Fragment.parse(" {declaration}<a/>") fails :malformed_fragment(:bad_instruction, 1)
+  expect end_all(edit writer) == "<r><a/><é/></r>"
+}
+
 test "a document that's malformed even as content is refused for that" {
   expect Fragment.parse("{declaration}<a/><b>") fails :malformed_fragment(:unclosed_element, 28)
   expect Fragment.parse("{declaration}x<a></b>") fails :malformed_fragment(:mismatched_end, 25)
@@ -161,6 +169,15 @@ test "the first of XML 1.1's line ends is blamed, even inside the declaration" {
   both = each("\u{85}\u{2028}", "\u{2028}\u{85}")
   expect refusal_of("<?xml version='1.1' a='{both}'?><b/>")
     == Refusal.malformed_fragment(:xml_1_1_line_end, 23)
+}
+
+test "XML 1.1's line end is blamed before an earlier second root, but after a later broken tag" {
+  expect refusal_of("<?xml version=\"1.1\"?><a/><b>\u{85}</b>")
+    == Refusal.malformed_fragment(:xml_1_1_line_end, 28)
+  expect refusal_of("<?xml version=\"1.0\"?><a/><b>\u{85}</b>")
+    == Refusal.malformed_fragment(:second_root, 25)
+  expect refusal_of("<?xml version=\"1.1\"?><a/><b>\u{85}</c>")
+    == Refusal.malformed_fragment(:mismatched_end, 30)
 }
 
 test "U+0085 is kept if it's a reference in XML 1.1, or written as itself in XML 1.0" {

@@ -98,3 +98,14 @@ test "the element's prefix wins over a later wish to make its namespace the defa
   writer.name_attribute(Name("type"), unprefixed.name("Sale"))
   expect end_all(edit writer) == `<o:a xmlns:o="urn:orders" type="o:Sale"/>`
 }
+
+test "a namespace gets no second prefix on request, and a path can't have a bare one" {
+  as_b = Namespace("urn:x", "b")
+  var writer = started(Namespace("urn:x", "a").name("r"))
+  writer.declare(as_b)
+  expect writer.mixed_attribute(Name("select"), [:path_name(as_b.name("*"))]) fails :invalid_name(
+    "*"
+  )
+  writer.attribute(as_b.name("k"), "1")
+  expect end_all(edit writer) == `<a:r xmlns:a="urn:x" a:k="1"/>`
+}

@@ -2,7 +2,7 @@
 // they're laid out is in indenting.tests.
 
 import ../core/names { xml_uri }
-import ../xmlwriter { Fragment, Name, Writer }
+import ../xmlwriter { Fragment, Name, Namespace, Writer, xml_namespace }
 import ./helpers { end_all, offers, orders, spliced, started }
 
 // Prefixes
@@ -39,6 +39,14 @@ test "a binding that the fragment has hidden is declared again" {
 test "the document's default namespace doesn't leak in" {
   expect spliced(`<a><b/></a>c<p:d xmlns:p="P" t="T"/>`)
     == `<a xmlns=""><b/></a>c<p:d xmlns="" t="T"/>`
+}
+
+test "a fragment inherits the language, and a prefix that only its values use" {
+  var writer = started(Namespace("urn:host").name("a"))
+  writer.attribute(xml_namespace.name("lang"), "fr")
+  writer.splice(Fragment.parse(`<v type="ns1:T"/>`))
+  expect end_all(edit writer)
+    == `<ns1:a xmlns:ns1="urn:host" xml:lang="fr"><v type="ns1:T"/></ns1:a>`
 }
 
 // Text and whitespace

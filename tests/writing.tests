@@ -1,8 +1,13 @@
 // Writing and draining a plain document, and the calls that are refused on the way.
 
 import ../core/names { xmlns_uri }
-import ../xmlwriter { Name, Namespace, Refusal, Writer, xml_namespace }
+import ../xmlwriter { Fragment, Name, Namespace, Refusal, Writer, xml_namespace }
 import ./helpers { end_all, offers, orders, started }
+
+fn refusal_in_words(call: fn() fails Refusal) -> Text? {
+  call() catch refusal { return "{refusal}" }
+  none
+}
 
 test "a document has a declaration, attributes, text and empty elements" {
   var writer = Writer(xml_declaration: true)
@@ -31,6 +36,15 @@ test "a drain holds back only the start tag that can still take attributes" {
   writer.text("e")
   expect writer.drain() == `<b c="d">e`
   expect end_all(edit writer) == "</b></a>"
+}
+
+test "a finished document can still take a comment, which the next finish returns" {
+  var writer = started(Name("a"))
+  writer.end()
+  expect writer.finish() == "<a/>"
+  writer.splice(Fragment.parse("<!--z-->"))
+  expect writer.finish() == "<!--z-->"
+  expect writer.finish() == ""
 }
 
 // Refusals
@@ -129,4 +143,24 @@ test "a refusal says what was wrong" {
   expect "{Refusal.forbidden_character('\u{1b}')}" == "XML forbids the character U+001B"
   expect "{Refusal.duplicate_attribute(orders.name("id"))}"
     == `the element already has the attribute {urn:orders}id`
+}
+
+test "a call that's out of order or badly named is refused in plain words" {
+  var writer = Writer()
+  expect refusal_in_words(() => writer.text("x"))
+    == "only whitespace is allowed outside the root element"
+  expect refusal_in_words(() => writer.attribute(Name("k"), "1"))
+    == "no start tag is open for attributes"
+  expect refusal_in_words(() => { _ = writer.finish() })
+    == "the document has no root element, or hasn't ended it"
+  expect refusal_in_words(() => writer.start(Name("a:b")))
+    == `"a:b" can't be a local name or a prefix`
+
+  writer.start(Name("a"))
+  expect refusal_in_words(() => writer.attribute(Name("xmlns"), "u"))
+    == "xmlns and its namespace are reserved for declarations"
+
+  writer.end()
+  expect refusal_in_words(() => writer.start(Name("b")))
+    == "the document already has a root element"
 }
