@@ -7,11 +7,11 @@ part fragment_parser, fragment_terms
 
 import ./layout { Layout, line }
 import ./names { xml_uri, xmlns_uri }
-import ./refusal { Refusal }
+import ./refusal { Flaw, Refusal }
 import ./scope { Binding, Scope }
 import ./standard
 import ./syntax { add_attribute, add_declaration }
-import ./tokens { RawName, RawTag, Reader, Token }
+import ./tokens { RawName, RawTag, Reader }
 
 // A declaration that's only written if the document lacks it, and the markup that leads up to it.
 data Piece { markup: Text, binding: Binding }

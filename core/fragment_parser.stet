@@ -11,7 +11,12 @@ type Parser {
   fragment: Fragment = Fragment {},
   open: List<OpenElement> = [],
   uris: Set<Text> = Set(),
-  ids_by_prefix: Map<Text, List<Int>> = Map(),  // The innermost binding is last.
+  ids_by_prefix: Map<Text, List<Int>> = Map(),     // The innermost binding is last.
+  child_start: Place = Place { piece: 0, at: 0 },  // Where the latest top-level child began.
+
+  // Blames the first text or second root at the top level, which a whole document can't have. It's
+  // held back until the end, because any other flaw is reported first, even a later one.
+  first_stray: Refusal? = none,
 }
 
 // Reads any mix of elements, text, comments and processing instructions. It has to be well-formed,
@@ -29,40 +34,29 @@ pub fn Fragment.parse(xml: Str) -> Fragment fails Refusal {
 
   var parser = Parser { reader: Reader(xml) }
   parser.bind("xml", xml_uri)
-  is_document = parser.reader.has_xml_declaration
-  var stray: Refusal? = none  // Blames the first item that a document can't have beside its root.
-  var start = next_place(parser.fragment)  // Where the top-level item that's being read began.
   while parser.reader.next() is some(token) {
     decreases parser.reader.unread_size()
-    invariant if is_document and stray is none {
+    invariant if parser.first_stray is none {
       parser.fragment.root_count <= 1 and not parser.fragment.has_outer_text
     }
 
-    if parser.open.is_empty() {
-      start = next_place(parser.fragment)
-      if is_document and stray is none { stray = parser.refusal_beside_root(token) }
-    }
-
-    is_markup = token is not :text(_) | :space(_)
     match token {
       :start(tag) => parser.start(tag)
       :end(spelling) => parser.end(spelling)
       :text(text) => parser.text(text)
-      :space(space) => if not is_document or not parser.open.is_empty() {
-        parser.fragment.tail.add(space)
-      }
-      :comment_or_instruction(markup) => parser.fragment.tail.add(markup)
-    }
-
-    if is_markup and parser.open.is_empty() {
-      parser.fragment.children.push(Child { start, end: next_place(parser.fragment) })
+      :space(space) => parser.space(space)
+      :comment_or_instruction(markup) => parser.comment_or_instruction(markup)
     }
   }
 
+  // The order of these checks is a rule in NOTES.md, since it decides which fault is reported.
   if not parser.open.is_empty() { fail parser.reader.malformed(:unclosed_element) }
   if parser.reader.is_xml_1_1 { check_line_ends(xml) }
-  if stray is some(refusal) { fail refusal }
-  if is_document and parser.fragment.root_count == 0 { fail parser.reader.malformed(:no_root) }
+  if parser.reader.has_xml_declaration {
+    if parser.first_stray is some(refusal) { fail refusal }
+    if parser.fragment.root_count == 0 { fail parser.reader.malformed(:no_root) }
+  }
+
   parser.fragment
 }
 
@@ -72,11 +66,8 @@ fn check_line_ends(xml: Str) fails Refusal {
   if places.min() is some(at) { fail :malformed_fragment(:xml_1_1_line_end, at) }
 }
 
-fn next_place(fragment: Fragment) -> Place {
-  Place { piece: fragment.pieces.size, at: fragment.tail.size }
-}
-
 fn Parser.start(edit self, tag: RawTag) fails Refusal {
+  @begin_child()
   @fragment.tail.add("<{tag.name.spelling}")
   var declared = List<Text>()
   for attribute in tag.attributes {
@@ -98,10 +89,15 @@ fn Parser.start(edit self, tag: RawTag) fails Refusal {
     }
   }
 
-  if @open.is_empty() { @fragment.root_count += 1 }
+  if @open.is_empty() {
+    if @fragment.root_count > 0 { @note_stray(:second_root) }
+    @fragment.root_count += 1
+  }
+
   if tag.is_empty {
     @fragment.tail.add("/>")
     @unbind(declared)
+    @end_child()
   } else {
     @fragment.tail.push('>')
     @open.push(OpenElement { spelling: tag.name.spelling, declared })
@@ -113,20 +109,46 @@ fn Parser.end(edit self, spelling: Str) fails Refusal {
   if element.spelling != spelling { fail @reader.malformed(:mismatched_end) }
   @fragment.tail.add("</{spelling}>")
   @unbind(element.declared)
+  @end_child()
 }
 
 fn Parser.text(edit self, text: Str) {
-  if @open.is_empty() { @fragment.has_outer_text = true }
+  if @open.is_empty() {
+    @note_stray(:text_outside_root)
+    @fragment.has_outer_text = true
+  }
+
   syntax.add_text(edit @fragment.tail, text)
 }
 
-// Returns why a document can't have this token next at its top level, if it can't.
-fn Parser.refusal_beside_root(self, token: Token) -> Refusal? {
-  match token {
-    :text(_) => @reader.malformed(:text_outside_root)
-    :start(_) if @fragment.root_count > 0 => @reader.malformed(:second_root)
-    else => none
+fn Parser.space(edit self, space: Str) {
+  is_around_root = @reader.has_xml_declaration and @open.is_empty()
+  if not is_around_root { @fragment.tail.add(space) }
+}
+
+fn Parser.comment_or_instruction(edit self, markup: Str) {
+  @begin_child()
+  @fragment.tail.add(markup)
+  @end_child()
+}
+
+fn Parser.note_stray(edit self, flaw: Flaw) {
+  if @first_stray is none { @first_stray = @reader.malformed(flaw) }
+}
+
+// Only the children at the top level are recorded, since no others are ever laid out.
+fn Parser.begin_child(edit self) {
+  if @open.is_empty() { @child_start = @next_place() }
+}
+
+fn Parser.end_child(edit self) {
+  if @open.is_empty() {
+    @fragment.children.push(Child { start: @child_start, end: @next_place() })
   }
+}
+
+fn Parser.next_place(self) -> Place {
+  Place { piece: @fragment.pieces.size, at: @fragment.tail.size }
 }
 
 // Checks that every prefix is declared, and that no two attributes have the same full name.
