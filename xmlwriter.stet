@@ -203,7 +203,7 @@ pub fn Writer.element(edit self, take name: Name, text: Str) fails Refusal {
   prove identical(@pending, some(tag))
   @text(text)
   prove @output
-    == started.output + start_tag(tag, started.scope) + ">" + syntax.escaped(text, false)
+    == started.output + start_tag(tag, started.scope) + ">" + syntax.escaped(text, is_value: false)
   @end()
   prove identical(started.scope, (old self).content_scope())
 }
@@ -226,7 +226,7 @@ pub fn Writer.text(edit self, text: Str) fails Refusal {
   claim if succeeds {
     @output
       == (old self).output_before_content()
-        + if @depth() > 0 { syntax.escaped(text, false) } else { text.bytes }
+        + if @depth() > 0 { syntax.escaped(text, is_value: false) } else { text.bytes }
   }
 
   claim if succeeds { @depth() == (old self).depth() and @pending is none }
@@ -251,7 +251,7 @@ pub fn Writer.name_text(edit self, name: Name) fails Refusal {
 
   claim succeeds == (is_valid(name) and can_take_text and can_be_spelled)
   claim if succeeds {
-    @output == (old self).output_before_name(name) + spelled(@scope, name, true)
+    @output == (old self).output_before_name(name) + spelled(@scope, name, follows_default: true)
   }
 
   claim if succeeds { reads_back_as_text(@scope, name) }
@@ -265,14 +265,14 @@ pub fn Writer.name_text(edit self, name: Name) fails Refusal {
   if @layout.is_laid_out() { fail :text_in_laid_out_element }
 
   // A closed start tag is never changed, or the document would depend on whether it was drained.
-  if @pending is none and @scope.prefix_for(name.namespace.uri, true) is none {
+  if @pending is none and @scope.prefix_for(name.namespace.uri, follows_default: true) is none {
     fail :namespace_not_in_scope(name)
   }
 
   @layout.keep_inline(@depth())
   @close_start_tag(name)
   proof text_name_reads_back(@scope, name)
-  add_name(edit @output, @scope, name, true)
+  add_name(edit @output, @scope, name, follows_default: true)
 }
 
 // Writes a fragment, leaving out the declarations that are already in scope. It may be the root.

@@ -33,6 +33,9 @@ pub type Part =
   | name(Name)  // Read as XML Schema reads a QName, where no prefix means the default namespace.
   | path_name(Name)  // Read as XPath 1.0 reads a name, where no prefix means no namespace.
 
+// Whether a name in this part is in the default namespace if it has no prefix.
+internal fn Part.follows_default(self) -> Bool { self is :name(_) }
+
 // What the claims say that a caller may give.
 
 pub spec fn is_valid(name: Name) -> Bool {

@@ -10,8 +10,12 @@ import ./standard { is_ncname, may_declare }
 // The prefix "" stands for the default namespace.
 pub data Binding { prefix: Text, uri: Text }
 
-// A namespace that a start tag uses. An element without a prefix follows the default namespace,
-// while an attribute without one is in no namespace.
+// A namespace that an element needs in scope: for its own name, an attribute's, a name in a value
+// or in its text, or because it was given to `declare`.
+//
+// `follows_default` says that such a name is in the default namespace if it has no prefix. That's
+// true of an element, a name as text and a value's `:name`. An attribute or a `:path_name` without
+// a prefix is in no namespace, so the default is no use to it.
 pub data Use { namespace: read Namespace, follows_default: Bool }
 
 pub type Scope {

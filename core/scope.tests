@@ -30,7 +30,8 @@ test "an invented prefix gives way to a preferred one" {
 test "an attribute can't use the default namespace" {
   var scope = Scope()
   expect scope.enter_tag(Namespace("A", ""), [Namespace("A", "")]).summary() == "=A ns1=A"
-  expect scope.prefix_for("A", true) == "" and scope.prefix_for("A", false) == "ns1"
+  expect scope.prefix_for("A", follows_default: true) == ""
+    and scope.prefix_for("A", follows_default: false) == "ns1"
 }
 
 test "an element in no namespace clears the default, once" {
@@ -85,6 +86,6 @@ test "an invented prefix is the first of ns1, ns2 and so on that's free" (seed: 
 
     var number = 1
     while scope.resolve("ns{number}") is some(uri) and uri != "{step}" { number += 1 }
-    expect scope.prefix_for("{step}", true) == "ns{number}"
+    expect scope.prefix_for("{step}", follows_default: true) == "ns{number}"
   }
 }

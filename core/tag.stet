@@ -68,7 +68,7 @@ pub fn Tag.write(self, edit scope: Scope, edit out: Text, text_name: read Name? 
   claim result.spelling == @spelling(scope)
   claim @reads_back(scope)
   claim @has_requests_in(scope)
-  claim if text_name is some(name) { is_in_scope(scope, name, true) }
+  claim if text_name is some(name) { is_in_scope(scope, name, follows_default: true) }
   claim every prefix: Text {
     scope.resolve(prefix) == result.frame.inside(prefix, (old scope).resolve(prefix))
       and result.frame.outside(prefix, scope.resolve(prefix)) == (old scope).resolve(prefix)
@@ -77,7 +77,7 @@ pub fn Tag.write(self, edit scope: Scope, edit out: Text, text_name: read Name? 
   frame = scope.enter(@used(text_name))
   proof tag_reads_back(self, scope)  // Each of the tag's namespaces is now in scope.
   var spelling = ""
-  add_name(edit spelling, scope, @name, true)
+  add_name(edit spelling, scope, @name, follows_default: true)
   out.add("<{spelling}")
   spec before_declarations = out
   for at, binding in frame.declared {
@@ -108,7 +108,7 @@ pub fn Tag.preserves_space(self, scope: Scope) -> Bool {
 
     match part {
       :text(text) => value.add(text)
-      :name(name) | :path_name(name) => add_name(edit value, scope, name, part is :name(_))
+      :name(name) | :path_name(name) => add_name(edit value, scope, name, part.follows_default())
     }
   }
 
@@ -137,11 +137,14 @@ fn Tag.used(self, text_name: read Name?) -> List<Use> {
   proved require if text_name is some(name) { is_valid(name) }
 
   claim every use in result { is_valid_namespace(use.namespace) }
-  claim is_used(result, @name, true)
+  claim is_used(result, @name, follows_default: true)
   claim every namespace in @requested { serves_text(result, namespace.uri) }
-  claim every _, attribute in @attributes { is_used(result, attribute.name, false) }
+  claim every _, attribute in @attributes {
+    is_used(result, attribute.name, follows_default: false)
+  }
+
   claim every _, attribute in @attributes { is_value_used(result, attribute.value) }
-  claim if text_name is some(name) { is_used(result, name, true) }
+  claim if text_name is some(name) { is_used(result, name, follows_default: true) }
 
   var used: List<Use> = [Use { namespace: @name.namespace, follows_default: true }]
   for namespace in @requested {
@@ -158,7 +161,7 @@ fn Tag.used(self, text_name: read Name?) -> List<Use> {
   for _, attribute in @attributes {
     for part in attribute.value {
       if part is :name(name) | :path_name(name) {
-        used.push(Use { namespace: name.namespace, follows_default: part is :name(_) })
+        used.push(Use { namespace: name.namespace, follows_default: part.follows_default() })
       }
     }
   }
@@ -174,12 +177,12 @@ fn add_attribute(edit out: Text, scope: Scope, attribute: Attribute) {
   claim out == old out + attribute_markup(scope, attribute)
 
   out.push(' ')
-  add_name(edit out, scope, attribute.name, false)
+  add_name(edit out, scope, attribute.name, follows_default: false)
   out.add("=\"")
   for part in attribute.value {
     match part {
       :text(text) => syntax.add_value(edit out, text)
-      :name(name) | :path_name(name) => add_name(edit out, scope, name, part is :name(_))
+      :name(name) | :path_name(name) => add_name(edit out, scope, name, part.follows_default())
     }
   }
 

@@ -27,10 +27,14 @@ pub spec fn Tag.has_request(self, uri: Str) -> Bool {
 
 // Whether a name as text can be spelled in each namespace that was given to `declare`.
 pub spec fn Tag.has_requests_in(self, scope: Scope) -> Bool {
-  every namespace in @requested { scope.prefix_for(namespace.uri, true) is not none }
+  every namespace in @requested {
+    scope.prefix_for(namespace.uri, follows_default: true) is not none
+  }
 }
 
-pub spec fn Tag.spelling(self, scope: Scope) -> [u8] { spelled(scope, @name, true) }
+pub spec fn Tag.spelling(self, scope: Scope) -> [u8] {
+  spelled(scope, @name, follows_default: true)
+}
 
 // The text of a start tag, but for its closing > or />, given the scope inside its element.
 pub spec fn Tag.markup(self, declared: [Binding], scope: Scope) -> [u8] {
@@ -49,7 +53,11 @@ spec fn attributes_markup(scope: Scope, entries: [MapEntry<(Text, Text), Attribu
 }
 
 spec fn attribute_markup(scope: Scope, attribute: Attribute) -> [u8] {
-  " " + spelled(scope, attribute.name, false) + "=\"" + value_markup(scope, attribute.value) + "\""
+  " " + attribute_spelling(scope, attribute) + "=\"" + value_markup(scope, attribute.value) + "\""
+}
+
+spec fn attribute_spelling(scope: Scope, attribute: Attribute) -> [u8] {
+  spelled(scope, attribute.name, follows_default: false)
 }
 
 spec fn value_markup(scope: Scope, value: [Part]) -> [u8] {
@@ -58,11 +66,15 @@ spec fn value_markup(scope: Scope, value: [Part]) -> [u8] {
 
 spec fn part_markup(scope: Scope, part: Part) -> [u8] {
   match part {
-    :text(text) => syntax.escaped(text, true)
-    :name(name) => spelled(scope, name, true)
-    :path_name(name) => spelled(scope, name, false)
+    :text(text) => syntax.escaped(text, is_value: true)
+    :name(name) => spelled(scope, name, follows_default: true)
+    :path_name(name) => spelled(scope, name, follows_default: false)
   }
 }
+
+// XML Schema reads a name without a prefix in the default namespace, and XPath 1.0 doesn't. The
+// code has its own `Part.follows_default`, so that one slip can't change both.
+spec fn is_schema_name(part: Part) -> Bool { part is :name(_) }
 
 pub spec fn spelled(scope: Scope, name: Name, follows_default: Bool) -> [u8] {
   prefix = scope.prefix_for(name.namespace.uri, follows_default) else ""
@@ -71,22 +83,24 @@ pub spec fn spelled(scope: Scope, name: Name, follows_default: Bool) -> [u8] {
 
 // Whether a parser that's given the tag's markup, in this scope, finds what the caller asked for.
 pub spec fn Tag.reads_back(self, scope: Scope) -> Bool {
-  name_reads_back(scope, @name, true) and every key, attribute in @attributes {
+  name_reads_back(scope, @name, follows_default: true) and every key, attribute in @attributes {
     attribute_reads_back(scope, attribute) and every other_key, other in @attributes {
-      other_key == key or spelled(scope, other.name, false) != spelled(scope, attribute.name, false)
+      other_key == key or attribute_spelling(scope, other) != attribute_spelling(scope, attribute)
     }
   }
 }
 
 spec fn attribute_reads_back(scope: Scope, attribute: Attribute) -> Bool {
-  spelling = spelled(scope, attribute.name, false)
-  name_reads_back(scope, attribute.name, false)
+  spelling = attribute_spelling(scope, attribute)
+  name_reads_back(scope, attribute.name, follows_default: false)
     and spelling != "xmlns"
     and standard.prefix_and_local(spelling).0 != "xmlns"
-    and standard.unescaped(value_markup(scope, attribute.value), true)
+    and standard.unescaped(value_markup(scope, attribute.value), is_value: true)
       == value_text(scope, attribute.value)
     and every part in attribute.value {
-      if part is :name(name) | :path_name(name) { name_reads_back(scope, name, part is :name(_)) }
+      if part is :name(name) | :path_name(name) {
+        name_reads_back(scope, name, follows_default: is_schema_name(part))
+      }
     }
 }
 
@@ -102,8 +116,9 @@ spec fn name_reads_back(scope: Scope, name: Name, follows_default: Bool) -> Bool
 
 // Whether a parser finds this name, and no markup, where it's spelled in an element's text.
 pub spec fn reads_back_as_text(scope: Scope, name: Name) -> Bool {
-  spelling = spelled(scope, name, true)
-  standard.unescaped(spelling, false) == spelling and name_reads_back(scope, name, true)
+  spelling = spelled(scope, name, follows_default: true)
+  standard.unescaped(spelling, is_value: false) == spelling
+    and name_reads_back(scope, name, follows_default: true)
 }
 
 // A value's parts, with nothing escaped and nothing between them.
@@ -137,7 +152,9 @@ spec fn serves_text(used: [Use], uri: Str) -> Bool {
 
 spec fn is_value_used(used: [Use], value: [Part]) -> Bool {
   every part in value {
-    if part is :name(name) | :path_name(name) { is_used(used, name, part is :name(_)) }
+    if part is :name(name) | :path_name(name) {
+      is_used(used, name, follows_default: is_schema_name(part))
+    }
   }
 }
 
@@ -147,22 +164,25 @@ spec fn is_in_scope(scope: Scope, name: Name, follows_default: Bool) -> Bool {
 
 spec fn is_value_in_scope(scope: Scope, value: [Part]) -> Bool {
   every part in value {
-    if part is :name(name) | :path_name(name) { is_in_scope(scope, name, part is :name(_)) }
+    if part is :name(name) | :path_name(name) {
+      is_in_scope(scope, name, follows_default: is_schema_name(part))
+    }
   }
 }
 
 proof fn tag_reads_back(tag: Tag, scope: Scope) {
-  require is_in_scope(scope, tag.name, true)
+  require is_in_scope(scope, tag.name, follows_default: true)
   require every _, attribute in tag.attributes {
-    is_in_scope(scope, attribute.name, false) and is_value_in_scope(scope, attribute.value)
+    is_in_scope(scope, attribute.name, follows_default: false)
+      and is_value_in_scope(scope, attribute.value)
   }
 
   claim tag.reads_back(scope)
 
   // The element's name, and then each attribute. Names that resolve differently can't look alike.
-  spelled_name_resolves(scope, tag.name, true)
+  spelled_name_resolves(scope, tag.name, follows_default: true)
   prove every _, attribute in tag.attributes { attribute_reads_back(scope, attribute) } by {
-    spelled_name_resolves(scope, attribute.name, false)
+    spelled_name_resolves(scope, attribute.name, follows_default: false)
     value_reads_back(scope, attribute.value)
   }
 }
@@ -179,28 +199,29 @@ proof fn spelled_name_resolves(scope: Scope, name: Name, follows_default: Bool) 
 }
 
 pub proof fn text_name_reads_back(scope: Scope, name: Name) {
-  require is_valid(name), is_in_scope(scope, name, true)
+  require is_valid(name), is_in_scope(scope, name, follows_default: true)
 
   claim reads_back_as_text(scope, name)
 
-  spelled_name_resolves(scope, name, true)
-  name_needs_no_escape(scope, name, true, false)
-  syntax.escaped_reads_back(spelled(scope, name, true), [], false)
+  spelled_name_resolves(scope, name, follows_default: true)
+  name_needs_no_escape(scope, name, follows_default: true, is_value: false)
+  syntax.escaped_reads_back(spelled(scope, name, follows_default: true), [], is_value: false)
 }
 
 proof fn value_reads_back(scope: Scope, value: [Part]) {
   require is_valid_value(value)
 
-  claim standard.unescaped(value_markup(scope, value), true) == value_text(scope, value)
+  claim standard.unescaped(value_markup(scope, value), is_value: true) == value_text(scope, value)
 
   if value.first() is some(part) {
     value_reads_back(scope, value[1..])
     after = value_markup(scope, value[1..])
     match part {
-      :text(text) => syntax.escaped_reads_back(text, after, true)
+      :text(text) => syntax.escaped_reads_back(text, after, is_value: true)
       :name(name) | :path_name(name) => {
-        name_needs_no_escape(scope, name, part is :name(_), true)
-        syntax.escaped_reads_back(spelled(scope, name, part is :name(_)), after, true)
+        follows_default = is_schema_name(part)
+        name_needs_no_escape(scope, name, follows_default, is_value: true)
+        syntax.escaped_reads_back(spelled(scope, name, follows_default), after, is_value: true)
       }
     }
   }

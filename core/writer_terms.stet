@@ -61,7 +61,7 @@ spec fn Writer.output_before_name(self, name: Name) -> [u8] {
 
 spec fn element_markup(tag: Tag, text: Str, outer: Scope) -> [u8] {
   end_tag = "</" + tag.spelling(tag.entered(outer).scope) + ">"
-  start_tag(tag, outer) + ">" + syntax.escaped(text, false) + end_tag
+  start_tag(tag, outer) + ">" + syntax.escaped(text, is_value: false) + end_tag
 }
 
 spec fn Writer.has_opened(self, before: Writer, text_name: read Name?) -> Bool {
