@@ -51,9 +51,9 @@ pub type Writer {
     if @open.size > old @open.size { @has_opened(old self, none) }
   }
 
-  // Each namespace that was declared on it is then in scope, so `name_text` won't refuse it.
+  // Each namespace that was given to `declare` is then in scope, so `name_text` won't refuse it.
   claim every pub method {
-    if @open.size > old @open.size { @has_met_requests(old self) }
+    if @open.size > old @open.size { @has_brought_into_scope(old self) }
   }
 
   // A refused call changes nothing.

@@ -11,6 +11,10 @@ import ./syntax
 
 data Attribute { name: Name, value: List<Part> }
 
+// A namespace that's given to `declare` is only a request, since the tag may declare it under
+// another prefix, or not at all if it's already in scope. What it does declare is in its element's
+// Frame.
+//
 // An attribute's key is its namespace and its local name, since its prefix makes no difference.
 pub type Tag {
   name: Name,
@@ -67,7 +71,7 @@ pub fn Tag.write(self, edit scope: Scope, edit out: Text, text_name: read Name? 
   claim out == old out + @markup(result.frame.declared, scope)
   claim result.spelling == @spelling(scope)
   claim @reads_back(scope)
-  claim @has_requests_in(scope)
+  claim @can_spell_requested(scope)
   claim if text_name is some(name) { is_in_scope(scope, name, follows_default: true) }
   claim every prefix: Text {
     scope.resolve(prefix) == result.frame.inside(prefix, (old scope).resolve(prefix))

@@ -21,12 +21,12 @@ pub spec fn Tag.adds_request(self, before: Tag, namespace: Namespace) -> Bool {
     and identical(@attributes, before.attributes)
 }
 
-pub spec fn Tag.has_request(self, uri: Str) -> Bool {
+pub spec fn Tag.was_asked_to_declare(self, uri: Str) -> Bool {
   any namespace in @requested { namespace.uri == uri }
 }
 
 // Whether a name as text can be spelled in each namespace that was given to `declare`.
-pub spec fn Tag.has_requests_in(self, scope: Scope) -> Bool {
+pub spec fn Tag.can_spell_requested(self, scope: Scope) -> Bool {
   every namespace in @requested {
     scope.prefix_for(namespace.uri, follows_default: true) is not none
   }

@@ -74,13 +74,13 @@ spec fn Writer.has_opened(self, before: Writer, text_name: read Name?) -> Bool {
     and element.spelling == tag.spelling(entered.scope)
 }
 
-// Whether each namespace that was declared on the start tag that was open is now in scope.
-spec fn Writer.has_met_requests(self, before: Writer) -> Bool {
+// Whether each namespace that was given to `declare`, on the tag that was open, is now in scope.
+spec fn Writer.has_brought_into_scope(self, before: Writer) -> Bool {
   opaque  // The laws in proved.stet don't need this, and looking inside it slows their proofs.
 
   tag = before.pending else return false
   every uri: Text {
-    if tag.has_request(uri) { @has_in_scope(uri) }
+    if tag.was_asked_to_declare(uri) { @has_in_scope(uri) }
   }
 }
 
