@@ -37,8 +37,9 @@ spec fn Writer.has_in_scope(self, uri: Str) -> Bool {
   any prefix: Text { declared_uri(@open, prefix) == uri }
 }
 
-spec fn start_tag(tag: Tag, outer: Scope) -> [u8] {
-  entered = tag.entered(outer)
+spec fn start_tag(tag: Tag, outer: Scope, text_name: read Name?) -> [u8] {
+  if text_name is some(name) and not is_valid(name) { return [] }  // It would have been refused.
+  entered = tag.entered(outer, text_name)
   tag.markup(entered.frame.declared, entered.scope)
 }
 
@@ -46,22 +47,19 @@ spec fn Writer.content_scope(self) -> Scope {
   if @pending is some(tag) { tag.entered(@scope).scope } else { @scope }
 }
 
-// Content closes a start tag that's still taking attributes.
-spec fn Writer.output_before_content(self) -> [u8] {
-  if @pending is some(tag) { @output + start_tag(tag, @scope) + ">" } else { @output.bytes }
-}
-
-// A name closes it too, and has it declare what the name needs.
-spec fn Writer.output_before_name(self, name: Name) -> [u8] {
-  if not is_valid(name) { return [] }
-  tag = @pending else return @output.bytes
-  entered = tag.entered(@scope, name)
-  @output + tag.markup(entered.frame.declared, entered.scope) + ">"
+// Content closes a start tag that's still taking attributes. If it's a name, the tag also declares
+// what that needs.
+spec fn Writer.output_before_content(self, text_name: read Name?) -> [u8] {
+  if @pending is some(tag) {
+    @output + start_tag(tag, @scope, text_name) + ">"
+  } else {
+    @output.bytes
+  }
 }
 
 spec fn element_markup(tag: Tag, text: Str, outer: Scope) -> [u8] {
   end_tag = "</" + tag.spelling(tag.entered(outer).scope) + ">"
-  start_tag(tag, outer) + ">" + syntax.escaped(text, is_value: false) + end_tag
+  start_tag(tag, outer, text_name: none) + ">" + syntax.escaped(text, is_value: false) + end_tag
 }
 
 spec fn Writer.has_opened(self, before: Writer, text_name: read Name?) -> Bool {
