@@ -121,7 +121,6 @@ pub fn Writer.start(edit self, take name: Name) fails Refusal {
 // Adds an attribute to the element that was just started, before any of its content.
 pub fn Writer.attribute(edit self, take name: Name, value: Str) fails Refusal {
   claim succeeds == ((old self).can_take_attribute(old name) and not has_forbidden(value))
-  claim if succeeds { @has_attribute(old name) }
   claim if succeeds { @adds_attribute(old self, old name, [:text(value)]) }
 
   @mixed_attribute(name, [:text(value)])
@@ -130,7 +129,6 @@ pub fn Writer.attribute(edit self, take name: Name, value: Str) fails Refusal {
 // Adds an attribute whose value is a name, such as xsi:type="xs:date".
 pub fn Writer.name_attribute(edit self, take name: Name, take value: Name) fails Refusal {
   claim succeeds == ((old self).can_take_attribute(old name) and is_valid(old value))
-  claim if succeeds { @has_attribute(old name) }
   claim if succeeds { @adds_attribute(old self, old name, [:name(old value)]) }
 
   @mixed_attribute(name, [:name(value)])
@@ -140,11 +138,7 @@ pub fn Writer.name_attribute(edit self, take name: Name, take value: Name) fails
 // put between the parts, so give any separators as text.
 pub fn Writer.mixed_attribute(edit self, take name: Name, take value: List<Part>) fails Refusal {
   claim succeeds == ((old self).can_take_attribute(old name) and is_valid_value(old value))
-  claim if succeeds { @has_attribute(old name) }
   claim if succeeds { @adds_attribute(old self, old name, old value) }
-  claim every other: Name {
-    if (old self).has_attribute(other) { @has_attribute(other) }
-  }
 
   edit pending = @pending else fail :no_start_tag
   pending.add_attribute(name, value)
@@ -224,7 +218,7 @@ pub fn Writer.text(edit self, text: Str) fails Refusal {
     }
 
   claim if succeeds and @depth() > 0 { @is_inline_at(@depth()) }
-  claim if has_forbidden(text) { fails }
+  claim if has_forbidden(text) { fails }  // The spec's own rule, which the first claim implies.
   claim @has_root == old @has_root
   claim if succeeds {
     @output

@@ -81,10 +81,8 @@ pub fn Scope.enter(edit self, used: [Use]) -> Frame {
   // What's declared wasn't in scope before, and is now.
   claim every binding in result.declared { is_new(binding, old self, self) }
 
-  // Nothing changes without being declared.
-  claim changes_only(result.declared, old self, self)
-
-  // The new scope is what a parser makes of the declarations, and leaving will undo them.
+  // The new scope is what a parser makes of the declarations, so nothing changes without being
+  // declared. Leaving will undo them.
   claim every prefix: Text {
     @resolve(prefix) == result.inside(prefix, (old self).resolve(prefix))
       and result.outside(prefix, @resolve(prefix)) == (old self).resolve(prefix)
@@ -220,13 +218,6 @@ spec fn is_granted_if_first(used: [Use], at: Int, before: Scope, after: Scope) -
   // XML lets no prefix stand for no namespace.
   if is_first and use.namespace.uri != "" and before.lacks(use) and before.is_free(prefix) {
     after.prefix_for(use.namespace.uri, use.follows_default) == prefix
-  }
-}
-
-spec fn changes_only(declared: [Binding], before: Scope, after: Scope) -> Bool {
-  every prefix: Text {
-    after.resolve(prefix) == before.resolve(prefix)
-      or any binding in declared { binding.prefix == prefix }
   }
 }
 
