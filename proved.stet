@@ -28,6 +28,9 @@ pub fn drain_then_call(writer: Writer, call: Call) -> ProofOnly<Bool> {
   agree = is_accepted(edit drained, call) == is_accepted(edit undrained, call)
   late = drained.drain()
   whole = undrained.drain()
+
+  // Without this step, the proof takes the prover's longer search.
+  prove identical(drained, undrained) by { cases call }
   proof_only(agree and early + late == whole and identical(drained, undrained))
 }
 
