@@ -102,12 +102,13 @@ fn make(edit writer: Writer, call: Call) -> Refusal? {
 
 type Content = undecided | inline | laid_out
 
+// `declared` has the namespaces that it was asked to declare.
+data OpenElement { content: Content, declared: List<Text> = [] }
+
 type Model {
   indent: Indent?,
-  open: List<Content> = [],
-  declared: List<List<Text>> = [],  // The namespaces that each open element was asked to declare.
+  open: List<OpenElement> = [],
   events: List<Text> = [],
-  depth: Int = 0,
   has_root: Bool = false,
   attributes: List<Text>? = none,  // This is none unless a start tag is open.
 }
@@ -126,13 +127,11 @@ fn Model.make(edit self, call: Call) -> Bool {
 
   match call {
     :start(name) => {
-      if not is_valid(name) or (@depth == 0 and @has_root) { return false }
+      if not is_valid(name) or (@open.is_empty() and @has_root) { return false }
       @has_root = true
       @begin_child()
-      @open.push(if @is_inline() { :inline } else { :undecided })
-      @declared.push([])
+      @open.push(OpenElement { content: if @is_inline() { :inline } else { :undecided } })
       @events.push("start {full(name)}")
-      @depth += 1
       @attributes = List<Text>()
     }
     :attribute(name, value) => {
@@ -144,24 +143,20 @@ fn Model.make(edit self, call: Call) -> Bool {
       if full(name) == full(xml_namespace.name("space")) and value == "preserve" { @make_inline() }
     }
     :text(text) => {
-      if @depth == 0 { return text.chars.all(c => c is ' ' | '\t' | '\r' | '\n') }
-      if not is_legal(text) or @open.last() == :laid_out { return false }
-      @make_inline()
+      if @open.is_empty() { return text.chars.all(c => c is ' ' | '\t' | '\r' | '\n') }
+      if not is_legal(text) or not @begin_text() { return false }
       for c in text.chars { @events.push("text {c}") }
-      @attributes = none
     }
     :end => {
-      if @depth == 0 { return false }
-      if @open.pop() == :laid_out { @begin_line() }
-      _ = @declared.pop()
+      element = @open.pop() else return false
+      if element.content == :laid_out { @begin_line() }
       @events.push("end")
-      @depth -= 1
       @attributes = none
     }
     :element(name, text) =>
       return is_legal(text) and @make(:start(name)) and @make(:text(text)) and @make(:end)
     :name_text(name) => {
-      if not is_valid(name) or @depth == 0 or not @make(:text("")) { return false }
+      if not is_valid(name) or @open.is_empty() or not @begin_text() { return false }
       @events.push("text {full(name)}")
     }
     :name_value(name, value) =>
@@ -170,7 +165,7 @@ fn Model.make(edit self, call: Call) -> Bool {
       return is_valid(value) and @make(:attribute(name, "path({full(value)})"))
     :declare(namespace) => {
       if @attributes is none or bad_namespaces.has(namespace) { return false }
-      @declared[@declared.size - 1].push(namespace.uri)
+      @innermost().declared.push(namespace.uri)
     }
     :space(text, local) => return @make(:attribute(xml_namespace.name("space"), text + local))
     :keep_inline => {
@@ -179,17 +174,8 @@ fn Model.make(edit self, call: Call) -> Bool {
     }
     :splice(sample) => {
       var after = copy self
-      if @depth > 0 and counts_as_text(sample) and not after.make(:text("")) { return false }
-      for event in sample.events {
-        if after.depth == @depth and not after.is_inline() {
-          if is_whitespace(event) { continue }
-          after.begin_child()
-        }
-
-        if not after.splice_event(event) { return false }
-      }
-
-      self = Model { ..after, attributes: none }
+      if not after.splice(sample) { return false }
+      self = after
     }
   }
 
@@ -199,16 +185,30 @@ fn Model.make(edit self, call: Call) -> Bool {
 // The model can't tell all that's in scope, but only a closed start tag can leave a name out of it,
 // and never one whose namespace it was asked to declare.
 fn Model.may_lack(self, name: Name) -> Bool {
-  @attributes is none and @declared.last() is some(asked) and not asked.has(name.namespace.uri)
+  @attributes is none
+    and @open.last() is some(element)
+    and not element.declared.has(name.namespace.uri)
 }
 
-fn Model.is_inline(self) -> Bool { @indent is none or @open.has(:inline) }
+fn Model.innermost(self) -> edit OpenElement { @open[@open.size - 1] }
 
-fn Model.make_inline(edit self) { @open[@open.size - 1] = :inline }
+fn Model.is_inline(self) -> Bool {
+  @indent is none or @open.any(each => each.content == :inline)
+}
+
+fn Model.make_inline(edit self) { @innermost().content = :inline }
+
+// Returns whether the innermost element can take text.
+fn Model.begin_text(edit self) -> Bool {
+  if @innermost().content == :laid_out { return false }
+  @make_inline()
+  @attributes = none
+  true
+}
 
 fn Model.begin_child(edit self) {
   if @is_inline() or @open.is_empty() { return }
-  @open[@open.size - 1] = :laid_out
+  @innermost().content = :laid_out
   @begin_line()
 }
 
@@ -220,27 +220,39 @@ fn Model.begin_line(edit self) {
 // No sample has a blank reference at its top level without other text, so such whitespace is plain.
 fn is_whitespace(event: Str) -> Bool { event is "text  " | "text \t" | "text \n" }
 
+fn depth_change(event: Str) -> Int { Int(event.starts_with("start ")) - Int(event == "end") }
+
 fn counts_as_text(sample: Sample) -> Bool {
   var depth = 0
   for event in sample.events {
     if depth == 0 and event.starts_with("text ") and not is_whitespace(event) { return true }
-    depth += Int(event.starts_with("start ")) - Int(event == "end")
+    depth += depth_change(event)
   }
 
   not sample.events.is_empty() and sample.events.all(is_whitespace)
 }
 
-// Returns whether a fragment may have this event here.
-fn Model.splice_event(edit self, event: Str) -> Bool {
-  if @depth == 0 and event.starts_with("text ") { return is_whitespace(event) }
-  if event.starts_with("start ") {
-    if @depth == 0 and @has_root { return false }
-    @has_root = true
-    @depth += 1
+// Returns whether the fragment should be accepted, and may stop partway through it if not. Its own
+// elements don't go in `open`, since nothing inside them is laid out.
+fn Model.splice(edit self, sample: Sample) -> Bool {
+  if not @open.is_empty() and counts_as_text(sample) and not @begin_text() { return false }
+  var depth = 0
+  for event in sample.events {
+    is_outside_root = depth == 0 and @open.is_empty()
+    is_laid_out = depth == 0 and not @is_inline()
+    if (is_outside_root or is_laid_out) and is_whitespace(event) { continue }
+    if is_outside_root and event.starts_with("text ") { return false }
+    if is_outside_root and event.starts_with("start ") {
+      if @has_root { return false }
+      @has_root = true
+    }
+
+    if is_laid_out { @begin_child() }
+    @events.push(event)
+    depth += depth_change(event)
   }
 
-  if event == "end" { @depth -= 1 }
-  @events.push(event)
+  @attributes = none
   true
 }
 
