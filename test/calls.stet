@@ -4,7 +4,7 @@
 
 import random { Rng }
 import xmlwriter { Fragment, Indent, Name, Namespace, Refusal, Writer, xml_namespace }
-import ./support/content { any_content }
+import ./support/content { any_content, pick }
 import ./support/expat
 
 // There are few of each, so that they often clash, with one another and with those in fragments.
@@ -38,15 +38,15 @@ type Call =
   | end
 
 fn any_namespace(edit rng: Rng) -> Namespace {
-  if rng.below(30) == 0 { return bad_namespaces[rng.below(bad_namespaces.size)] }
-  Namespace { uri: uris[rng.below(uris.size)], prefix: prefixes[rng.below(prefixes.size)] }
+  if rng.below(30) == 0 { return pick(edit rng, bad_namespaces) }
+  Namespace { uri: pick(edit rng, uris), prefix: pick(edit rng, prefixes) }
 }
 
-fn any_name(edit rng: Rng) -> Name { any_namespace(edit rng).name(locals[rng.below(locals.size)]) }
+fn any_name(edit rng: Rng) -> Name { any_namespace(edit rng).name(pick(edit rng, locals)) }
 
 fn any_call(edit rng: Rng, samples: [Sample]) -> Call {
   name = any_name(edit rng)
-  text = texts[rng.below(texts.size)]
+  text = pick(edit rng, texts)
   match rng.below(if samples.is_empty() { 10 } else { 12 }) {
     0 | 1 => :start(name)
     2 => :element(name, text)
@@ -56,7 +56,7 @@ fn any_call(edit rng: Rng, samples: [Sample]) -> Call {
     7 => :declare(name.namespace)
     8 => :text(text)
     9 => :end
-    else => :splice(samples[rng.below(samples.size)])
+    else => :splice(pick(edit rng, samples))
   }
 }
 
@@ -300,11 +300,10 @@ fn write_document(seed: Int, samples: [Sample], indent: Indent?, has_names: Bool
 // has no meaning to keep.
 fn samples_of(fragments: [Text]) -> List<Sample> {
   var samples = List<Sample>()
-  for at, parsed in expat.parse_all(fragments.map(xml => "<alone>{xml}</alone>")) {
+  for at, parsed in expat.parse_fragments(fragments) {
     events = parsed else continue
-    if events.any(event => event.contains(`{unbound}`)) { continue }
-    inner = events[1..events.size - 1].filter(event => not event.starts_with("redeclared"))
-    samples.push(Sample { xml: fragments[at], events: inner })
+    if events.any(expat.has_unbound_prefix) { continue }
+    samples.push(Sample { xml: fragments[at], events: expat.without_redeclarations(events) })
   }
 
   samples

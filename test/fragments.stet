@@ -86,14 +86,12 @@ fn hosted(edit rng: Rng, fragment: Fragment) -> Text {
   writer.finish()
 }
 
-fn inside_root(events: [Text]) -> List<Text> { copy events[1..events.size - 1] }
-
 fn reads_the_same(alone: [Text], spliced: [Text]) -> Bool {
-  expected = alone.filter(event => not event.starts_with("redeclared"))
+  expected = expat.without_redeclarations(alone)
   if expected.size != spliced.size { return false }
   for at in 0..expected.size {
     // A value whose prefix the fragment never declared has no meaning to keep.
-    if spliced[at] != expected[at] and not expected[at].contains(`{unbound}`) { return false }
+    if spliced[at] != expected[at] and not expat.has_unbound_prefix(expected[at]) { return false }
   }
 
   true
@@ -113,7 +111,7 @@ fn compare(edit rng: Rng, fragments: [Text], alone: [List<Text>?]) {
   }
 
   for at, events in expat.parse_all(documents) {
-    spliced = inside_root(events else panic("{documents[at]} is malformed"))
+    spliced = expat.inside_root(events else panic("{documents[at]} is malformed"))
     if not reads_the_same(expected[at], spliced) { panic("{documents[at]} isn't {expected[at]}") }
   }
 
@@ -125,8 +123,7 @@ fn compare(edit rng: Rng, fragments: [Text], alone: [List<Text>?]) {
 fn main() {
   var rng = random.new(1)
   fragments = List.filled_by(40_000, _ => any_fragment(edit rng))
-  wrapped = expat.parse_all(fragments.map(xml => "<alone>{xml}</alone>"))
-  compare(edit rng, fragments, wrapped.map(parsed => parsed.map(events => inside_root(events))))
+  compare(edit rng, fragments, expat.parse_fragments(fragments))
 
   documents = List.filled_by(5000, _ => any_document(edit rng))
   compare(edit rng, documents, expat.parse_all(documents))

@@ -19,7 +19,7 @@ pub fn any_content(edit rng: Rng) -> Text {
   xml
 }
 
-pub fn pick(edit rng: Rng, choices: [Text]) -> Text { choices[rng.below(choices.size)] }
+pub fn pick<T: Copy>(edit rng: Rng, choices: [T]) -> T { choices[rng.below(choices.size)] }
 
 fn add_content(edit xml: Text, edit rng: Rng, depth: Size) {
   decreases depth

@@ -17,3 +17,19 @@ pub fn parse_all(documents: List<Text>) -> List<List<Text>?> {
 
   json.decode<List<List<Text>?>>(reply)
 }
+
+// The same for fragments, each of which is read alone, in a root that declares nothing.
+pub fn parse_fragments(fragments: [Text]) -> List<List<Text>?> {
+  wrapped = parse_all(fragments.map(xml => "<alone>{xml}</alone>"))
+  wrapped.map(parsed => parsed.map(events => inside_root(events)))
+}
+
+pub fn inside_root(events: [Text]) -> List<Text> { copy events[1..events.size - 1] }
+
+// Splicing a fragment leaves these out.
+pub fn without_redeclarations(events: [Text]) -> List<Text> {
+  events.filter(event => not event.starts_with("redeclared"))
+}
+
+// Whether a name in this value or text has a prefix that was never declared.
+pub fn has_unbound_prefix(event: Str) -> Bool { event.contains(`{unbound}`) }
