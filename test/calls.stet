@@ -37,6 +37,47 @@ type Call =
   | space(Text, Text)  // xml:space, given as some text and then a name in no namespace.
   | end
 
+type Kind =
+  | start
+  | element
+  | attribute
+  | name_value
+  | path_value
+  | declare
+  | text
+  | name_text
+  | splice
+  | layout
+  | end
+
+// A kind of call is drawn as often as it's listed.
+const basic: List<Kind> = [
+  :start,
+  :start,
+  :element,
+  :attribute,
+  :attribute,
+  :name_value,
+  :path_value,
+  :declare,
+  :text,
+  :end,
+]
+
+const splices: List<Kind> = [:splice, :splice]
+const layout: List<Kind> = [:layout]
+const names: List<Kind> = [:name_text, :name_text, :name_text]
+
+const layout_calls: List<Call> = [
+  :keep_inline,
+  :keep_inline,
+  :space("pre", "serve"),
+  :space("", "default"),
+]
+
+// What some documents are made of.
+data Batch { kinds: List<Kind>, samples: List<Sample> = [], indent: Indent? = none }
+
 fn any_namespace(edit rng: Rng) -> Namespace {
   if rng.below(30) == 0 { return pick(edit rng, bad_namespaces) }
   Namespace { uri: pick(edit rng, uris), prefix: pick(edit rng, prefixes) }
@@ -44,33 +85,24 @@ fn any_namespace(edit rng: Rng) -> Namespace {
 
 fn any_name(edit rng: Rng) -> Name { any_namespace(edit rng).name(pick(edit rng, locals)) }
 
-fn any_call(edit rng: Rng, samples: [Sample]) -> Call {
+fn any_call(edit rng: Rng, batch: Batch) -> Call {
   name = any_name(edit rng)
   text = pick(edit rng, texts)
-  match rng.below(if samples.is_empty() { 10 } else { 12 }) {
-    0 | 1 => :start(name)
-    2 => :element(name, text)
-    3 | 4 => :attribute(name, text)
-    5 => :name_value(name, any_name(edit rng))
-    6 => :path_value(name, any_name(edit rng))
-    7 => :declare(name.namespace)
-    8 => :text(text)
-    9 => :end
-    else => :splice(pick(edit rng, samples))
+  match pick(edit rng, batch.kinds) {
+    :start => :start(name)
+    :element => :element(name, text)
+    :attribute => :attribute(name, text)
+    :name_value => :name_value(name, any_name(edit rng))
+    :path_value => :path_value(name, any_name(edit rng))
+    :declare => :declare(name.namespace)
+    :text => :text(text)
+    // Expat's side knows a name in text by its local name.
+    :name_text =>
+      :name_text(name.namespace.name(if rng.below(20) == 0 { "not:valid" } else { "Ω" }))
+    :splice => :splice(pick(edit rng, batch.samples))
+    :layout => pick(edit rng, layout_calls)
+    :end => :end
   }
-}
-
-fn any_layout_call(edit rng: Rng) -> Call {
-  match rng.below(4) {
-    0 => :space("pre", "serve")
-    1 => :space("", "default")
-    else => :keep_inline
-  }
-}
-
-// Expat's side knows a name in text by its local name.
-fn any_name_text(edit rng: Rng) -> Call {
-  :name_text(any_namespace(edit rng).name(if rng.below(20) == 0 { "not:valid" } else { "Ω" }))
 }
 
 // Returns why the call was refused, if it was.
@@ -260,39 +292,38 @@ fn Model.splice(edit self, sample: Sample) -> Bool {
 data Written { xml: Text, events: List<Text>, unindented: Text }
 
 // Makes random calls.
-fn write_document(seed: Int, samples: [Sample], indent: Indent?, has_names: Bool) -> Written {
-  var rng = random.new(seed), calls = List<Call>()
+fn write_document(edit rng: Rng, batch: Batch) -> Written {
+  var calls = List<Call>()
 
   // Without this, too many documents would be over with their first element or fragment.
   if rng.below(2) == 0 { calls.push(:start(any_namespace(edit rng).name("x"))) }
-  for _ in 0..rng.below(60) {
-    if indent is not none and rng.below(12) == 0 { calls.push(any_layout_call(edit rng)) }
-    if has_names and rng.below(4) == 0 { calls.push(any_name_text(edit rng)) }
-    calls.push(any_call(edit rng, samples))
-  }
+
+  // A batch with more kinds has longer documents, so that no kind comes up less often.
+  for _ in 0..rng.below(6 * batch.kinds.size) { calls.push(any_call(edit rng, batch)) }
 
   // Whatever came before, these leave a root that has been ended.
   calls.push(:start(Name("x")))
   calls.grow_by(calls.size, :end)
 
   // The second writer isn't drained until the end, and never sees a call that's refused.
+  indent = batch.indent
   var writer = Writer(indent: indent), undisturbed = Writer(indent: indent), unindented = Writer()
   var model = Model { indent }, xml = ""
-  for call in calls {
+  for at, call in calls {
     refusal = make(edit writer, call)
     if refusal is some(:namespace_not_in_scope(name)) and model.may_lack(name) { continue }
 
     is_accepted = model.make(call)
-    if (refusal is none) != is_accepted { panic("seed {seed}: wrong verdict on {call}") }
+    if (refusal is none) != is_accepted { panic("wrong verdict on {call} after {calls[..at]}") }
     if is_accepted and (make(edit undisturbed, call) else make(edit unindented, call)) is not none {
-      panic("seed {seed}: another writer refused {call}")
+      panic("another writer refused {call} after {calls[..at]}")
     }
 
     if rng.below(3) == 0 { xml += writer.drain() }
   }
 
   xml += writer.finish()
-  if xml != undisturbed.finish() { panic("seed {seed}: a drain or a refusal changed {xml}") }
+  if xml != undisturbed.finish() { panic("a drain or a refusal changed {xml} in {calls}") }
   Written { xml, events: model.events, unindented: unindented.finish() }
 }
 
@@ -342,49 +373,45 @@ fn check_data(written: [Written]) {
   }
 }
 
-// Returns the documents, once each has read back as it was written.
-fn check_documents(
-  first_seed: Int,
-  samples: [Sample],
-  indent: Indent? = none,
-  has_names: Bool = false,
-) -> List<Text> {
-  written = List.filled_by(5000, at => write_document(first_seed + at, samples, indent, has_names))
+// Returns the batch's documents, once each has read back as it was written.
+fn check_documents(edit rng: Rng, batch: Batch) -> List<Text> {
+  written = List.filled_by(5000, _ => write_document(edit rng, batch))
   documents = written.map(document => document.xml)
   parsed = expat.parse_all(documents)
   for at, Written { xml, events, .. } in written {
-    if parsed[at] != events {
-      panic("seed {first_seed + at}: {xml} doesn't read back as {events}")
-    }
+    if parsed[at] != events { panic("{xml} doesn't read back as {events}") }
   }
 
-  if indent is not none { check_data(written) }
+  if batch.indent is not none { check_data(written) }
   documents
 }
 
 fn main() {
-  plain = check_documents(0, [])
+  var rng = random.new(1)
+  plain = check_documents(edit rng, Batch { kinds: basic })
 
   // Other writers' documents use the prefixes that this one invents, for other namespaces.
-  var rng = random.new(1), fragments = plain[..500] + [""]
+  var fragments = plain[..500] + [""]
   for _ in 0..3000 { fragments.push(any_content(edit rng)) }
   var samples = samples_of(fragments)
   if samples.size < 1000 { panic("only {samples.size} fragments can be spliced") }
-  spliced = check_documents(plain.size, samples)
+  spliced = check_documents(edit rng, Batch { kinds: basic + splices, samples })
 
   // There are few kinds of these, so they're repeated until they come up often.
   few = samples_of(["", " ", "<!--c--> <?t d?>\n", "\t<a> <b/></a><c/>"])
   for _ in 0..samples.size / 10 { samples.extend(few) }
-  indented = check_documents(10_000, [], "  ") + check_documents(15_000, samples, "\t")
+  indented = check_documents(edit rng, Batch { kinds: basic + layout, indent: "  " })
+    + check_documents(edit rng, Batch { kinds: basic + layout + splices, samples, indent: "\t" })
   nested = indented.count(xml => xml.contains("\n    <") or xml.contains("\n\t\t<"))
   if nested < 1000 {
     panic("only {nested} documents are laid out two levels deep")
   }
 
   // A name in a fragment's text has to keep its meaning too.
-  named = check_documents(20_000, [], has_names: true)
+  named = check_documents(edit rng, Batch { kinds: basic + names })
   samples.extend(samples_of(named[..1000]))
-  mixed = check_documents(25_000, samples, "  ", has_names: true)
+  every_kind = basic + layout + splices + names
+  mixed = check_documents(edit rng, Batch { kinds: every_kind, samples, indent: "  " })
   lists = (named + mixed).count(xml => xml.count(":Ω") > 1)
   if lists < 1000 {
     panic("only {lists} documents have several prefixed names as text")
