@@ -1,30 +1,60 @@
 # xmlwriter
 
-A Stet package that streams XML from start, attribute and text calls. You give full names, with the prefixes that you'd prefer, and it declares or invents what's needed.
+This Stet package writes XML that mixes several vocabularies, such as a SOAP message or an invoice. You write the elements in order and give each name in full, with the prefix that you'd prefer. You can take the output in chunks as you go, so a large document needn't fit in memory.
 
-Add it with `stet add PATH/TO/THIS/FOLDER local/xmlwriter`.
+It spares you from tracking which prefixes are in scope, declaring them, inventing new ones when two clash, and escaping text. It also spells the names that appear inside values and text, and splices in XML that was built elsewhere. A call that would make the document malformed is refused, and writes nothing.
 
+## Your first program
+In an empty folder, create a project and add the package to it:
+```sh
+stet new . tool empty
+stet add PATH/TO/THIS/FOLDER local/xmlwriter
+```
+The word `empty` leaves out the starter's sample code and its tests, which would fail once you replaced that code.
+
+Replace src/main.stet with this program. It drains the document after each item, and carries on when one is refused.
 ```stet
+import system { Stdout }
 import local/xmlwriter { Fragment, Name, Namespace, Writer }
 
 fn main() {
   orders = Namespace("urn:orders", "o")
-  offers = Namespace("urn:offers", "o")  // This prefix clashes.
+  offers = Namespace("urn:offers", "o")  // This prefix clashes, so it gets another.
 
-  var writer = Writer()
+  var writer = Writer(indent: "  ")
   writer.start(orders.name("order"))
   writer.name_attribute(Name("kind"), offers.name("Sale"))
-  writer.element(orders.name("item"), "Fish & chips")
+  for item in ["Fish & chips", "Bell\u{7}", "Tea"] {
+    // A call that's refused writes nothing, so the document can go on without it.
+    writer.element(orders.name("item"), item) catch refusal {
+      Log.line("left out an item: {refusal}")
+    }
+
+    Stdout.write(writer.drain())
+  }
+
   writer.splice(Fragment.parse(`<o:paid xmlns:o="urn:orders"/>`))
   writer.end()
-  Console.print(writer.finish())
+  Stdout.write(writer.finish())
 }
 ```
+Then release it and run it:
+```sh
+stet release
+out/main
+```
+It prints this document, and logs `left out an item: "XML forbids the character U+0007"` to standard error.
 ```xml
-<o:order xmlns:o="urn:orders" xmlns:ns1="urn:offers" kind="ns1:Sale"><o:item>Fish &amp; chips</o:item><o:paid/></o:order>
+<o:order xmlns:o="urn:orders" xmlns:ns1="urn:offers" kind="ns1:Sale">
+  <o:item>Fish &amp; chips</o:item>
+  <o:item>Tea</o:item>
+  <o:paid/>
+</o:order>
 ```
 
-demo/main.stet drains a document as it goes. `stet build demo/main.stet` builds it.
+Write chunks with `Stdout.write`, since `Console.print` would add a line break to the document after each one. Your release proves some of the package's claims again, so your first one takes longer.
+
+demo/main.stet is a longer example, which shows each chunk on its own line. `stet build demo/main.stet` builds it.
 
 ## Calls
 `Namespace(uri, prefix)` prefers that prefix, `Namespace(uri, "")` prefers to be the default namespace, and `Namespace(uri)` has no preference. `namespace.name(local)` is a name in it, and `Name(local)` is one in no namespace. xml:lang is `xmlwriter.xml_namespace.name("lang")`.
@@ -150,30 +180,60 @@ A fragment inherits your document's xml:lang, xml:space and xml:base, and any pr
 
 Your document's prefixes can break a fragment's signature, if it uses inclusive canonicalization.
 
-## What's proved
-These hold for calls that return. The claims take what XML allows from core/standard.stet, which restates the standards and shares nothing with the code.
+## What's proved, and what's only tested
+The proofs have three limits, whatever the subject:
+- They hold for calls that return, and don't rule out a panic. A few guards and three explicit panics are checked at run time, on counters, lookups and places in a fragment that only a bug here could make fail.
+- They cover one name, value or tag at a time, so keeping a name apart from the text beside it is up to you.
+- No proof parses a whole document. So it's only tested that a whole document is well-formed, including its `<?xml … ?>` declaration.
 
-- **Refusals.** The writer refuses each of these, and nothing else: a forbidden character, an invalid or reserved name or namespace, a duplicate attribute, a second root, text in an element that's laid out, a name as text whose namespace isn't in scope once the start tag is written, and a call that's out of order. A refused call leaves the writer exactly as it was, its layout included.
-- **Names.** Each element, attribute, name inside a value and name as text reads back with the namespace and the local name that you gave, under the declarations in force where it's written. No two attributes of a tag are spelled alike, and none is spelled as a declaration. An end tag is spelled as its start tag was.
-- **Declarations.** A tag declares only what XML allows, and no prefix twice. It never repeats a declaration that's already in force. Each namespace that you `declare` is in scope for that element's text, whatever is preferred. Ending an element restores what every prefix means.
-- **Preferences.** A namespace that isn't in scope gets the prefix that you preferred, if that's free, and nothing that ranks higher on the tag has the same namespace or wants the same prefix. Collecting a tag's preferences, and ranking them as under Prefixes, is only tested.
-- **Text.** Each call adds exactly the markup for what you gave it, and any line breaks and indents that are due. Escaped text, values and namespace names hold no markup, and read back exactly.
-- **Drains.** A drain returns the finished output, and makes no difference to what later calls accept or write. So the chunks add up to the same document (proved.stet).
-- **Indenting.** An element is inline or laid out just as described above, and never changes from one to the other. Text only goes into an inline element. An indent adds nothing but whitespace, and only outside the root or directly inside a laid-out element. It drops nothing, except from a fragment. Compared with a writer that has no indent, it refuses nothing but text in a laid-out element, leaves the same prefixes in scope, and writes text and inline content alike (proved.stet).
-- **Fragments.** `Fragment.parse` always ends, refuses a forbidden character, and never turns a reference such as `&#0;` into one. If it accepts a fragment that begins with an XML declaration, it has counted one root and found no text beside it. Finding roots and text is only tested.
+The claims take what XML allows from core/standard.stet, which restates the standards and shares nothing with the code.
 
-Where the proofs stop:
-- They cover one name, value or tag at a time, so keeping a name apart from the text beside it is up to you. No proof parses a whole document.
-- Names, Declarations, Preferences and Text don't cover what's inside a fragment. `splice` is proved to write what `Fragment.parse` prepared, and to leave out those of its outermost declarations that are already in scope. The proofs trust `parse` for the rest: finding those declarations, counting the roots, and telling children from text.
-- With an indent, each of a fragment's children is proved to be copied unchanged from what would be written without one. That no child is lost, and that only whitespace is dropped, is only tested. So is whether a fragment counts as children, as text or as empty.
-- They don't rule out a panic. A few guards and three explicit panics are checked at run time, on counters, lookups and places in a fragment that only a bug here could make fail.
+### Refusals
+**Proved.** The writer refuses each of these, and nothing else: a forbidden character, an invalid or reserved name or namespace, a duplicate attribute, a second root, text in an element that's laid out, a name as text whose namespace isn't in scope once the start tag is written, and a call that's out of order. A refused call leaves the writer exactly as it was, its layout included.
 
-## What's only tested
-- That a whole document is well-formed, including its `<?xml … ?>` declaration.
-- The rest of reading and rewriting a fragment: which ones are well-formed, which are refused as XML 1.1, that they keep their meaning, and that they repeat no binding.
-- That a namespace in scope is reused, and that declaring no namespace does the same whatever it prefers.
-- When a wish to be the default namespace is granted, which prefix is invented, and which `Refusal` a call fails with.
+**Only tested.** Tests check which `Refusal` a call fails with.
 
-The scripts in test/ have Expat, by way of Python 3, read back 30,000 random documents. Half have fragments among the calls, and a third have names as text. Half are indented, and are also compared with what the same calls give without an indent. Expat also judges 55,000 random fragments, 15,000 of them with an XML declaration. The scripts write documents that are 200,000 elements long, 200,000 deep (or 20,000 if they're laid out) and 200,000 attributes wide, and one with 400,000 names as text. They check that 20,000 bindings in scope don't make an element slow to write.
+### Names and prefixes, outside fragments
+**Proved.**
+- Each element, attribute, name inside a value and name as text reads back with the namespace and the local name that you gave, under the declarations in force where it's written.
+- No two attributes of a tag are spelled alike, and none is spelled as a declaration. An end tag is spelled as its start tag was.
+- A tag declares only what XML allows, and no prefix twice. It never repeats a declaration that's already in force. Ending an element restores what every prefix means.
+- Each namespace that you `declare` is in scope for that element's text, whatever is preferred.
+- A namespace that isn't in scope gets the prefix that you preferred, if that's free, and nothing that ranks higher on the tag has the same namespace or wants the same prefix.
 
-Your release proves some of the package's claims again, so your first one takes longer. test/release.py adds the package to new projects, and releases each whole example above and a program that makes every call. slow/release.py, which is run by hand after a proof changes, releases each call alone, with no cache.
+**Only tested.**
+- A tag's preferences are collected, and ranked as under Prefixes.
+- A namespace that's in scope is reused, and declaring no namespace does the same whatever it prefers.
+- Tests also check when a wish to be the default namespace is granted, and which prefix is invented.
+
+### Text and values, outside fragments
+**Proved.** Each call adds exactly the markup for what you gave it, and any line breaks and indents that are due. Escaped text, values and namespace names hold no markup, and read back exactly.
+
+### Drains
+**Proved.** A drain returns the finished output, and makes no difference to what later calls accept or write. So the chunks add up to the same document (proved.stet).
+
+### Indents
+**Proved.**
+- An element is inline or laid out just as described under Indenting, and never changes from one to the other. Text only goes into an inline element.
+- An indent adds nothing but whitespace, and only outside the root or directly inside a laid-out element. It drops nothing, except from a fragment.
+- The only calls that an indent causes to be refused are those that put text in a laid-out element. The same prefixes are in scope as without an indent, and text and inline content are written alike (proved.stet).
+
+### Reading and splicing fragments
+**Proved.**
+- `Fragment.parse` always ends, refuses a forbidden character, and never turns a reference such as `&#0;` into one.
+- If it accepts a fragment that begins with an XML declaration, it has counted one root and found no text beside it.
+- `splice` writes what `parse` prepared, and leaves out those of its outermost declarations that are already in scope.
+- With an indent, each child is copied unchanged from what would be written without one.
+
+**Only tested.** The proofs trust `parse` for the rest:
+- It accepts just the fragments that are well-formed, and refuses the right ones as XML 1.1.
+- It finds a fragment's outermost declarations, its roots and any text beside them, and tells whether it counts as children, as text or as empty.
+- What's inside a fragment keeps its names, text and values, and repeats no binding.
+- With an indent, no child is lost, and only whitespace is dropped.
+
+## How it's tested
+tests/ has a file of tests for each subject, and `stet test --scripts` also runs the scripts in test/.
+
+Those have Expat, by way of Python 3, read back 30,000 random documents. Half have fragments among the calls, and a third have names as text. Half are indented, and are also compared with what the same calls give without an indent. Expat also judges 55,000 random fragments, 15,000 of them with an XML declaration. The scripts write documents that are 200,000 elements long, 200,000 deep (or 20,000 if they're laid out) and 200,000 attributes wide, and one with 400,000 names as text. They check that 20,000 bindings in scope don't make an element slow to write.
+
+test/release.py adds the package to new projects as shown above, and releases each whole example and a program that makes every call. slow/release.py, which is run by hand after a proof changes, releases each call alone, with no cache.

@@ -23,7 +23,7 @@ there's no open element to end
 )
 
 readme = (PACKAGE / "README.md").read_text(encoding="utf-8")
-examples = re.findall(r"```stet\n(import .*?)```\n```xml\n(.*?)\n```", readme, re.DOTALL)
+examples = re.findall(r"```stet\n(import .*?)```\n.*?```xml\n(.*?)\n```", readme, re.DOTALL)
 assert len(examples) == readme.count("fn main()") > 0, "an example's output isn't shown"
 for program, shown in examples:
     check_release(program, shown)

@@ -1,4 +1,4 @@
-"""Releases a program that uses this package, in a project of its own, as a user would.
+"""Releases a program that uses this package, in a project of its own, as README.md says to.
 
 Its release proves some of the package's claims again, without what's saved in proofs/, and with
 only the code that the program reaches. So a proof that's found here may not be found there.
@@ -23,10 +23,9 @@ def check_release(program, expected=None, flags=()):
 
     with tempfile.TemporaryDirectory() as folder:
         user = Path(folder, "user")
-        run(folder, "stet", "new", "user", "tool")
+        user.mkdir()
+        run(user, "stet", "new", ".", "tool", "empty")
         run(user, "stet", "add", PACKAGE, "local/xmlwriter")
-        for name in ["src/rules.stet", "src/main.tests", "test/run.sh"]:
-            (user / name).unlink()
         (user / "src/main.stet").write_text(program, encoding="utf-8")
         run(user, "stet", "release", *flags)
         if expected is not None:
