@@ -39,4 +39,5 @@ These are the rules that neither SPEC.md nor README.md gives.
 ### With an indent
 - An indent may mix spaces and tabs. A line has one indent for each element around it, so an end tag is level with its start tag. Line breaks are line feeds, and no tag is wrapped.
 - What counts for xml:space is the value that's written. It may be made of several parts, or of a name that gets no prefix, and has to be exactly `preserve`. Inside an inline element, xml:space="default" changes nothing.
+- An element that's laid out refuses even empty text.
 - `keep_inline` is refused unless a start tag can still take attributes, with or without an indent, and it leaves that tag open.
